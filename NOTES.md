@@ -1,0 +1,23 @@
+# Notes
+
+## Open questions about the spec
+- **Does one saved copy count as a saved table?** Taken as no. A write is acknowledged only while
+  both copies hold the current mapping. A volume that can't get back to two copies refuses every
+  write, and can still be read.
+- **May a lost copy be replaced, if the table is rewritten "only when a mapping changes"?** Taken
+  as yes, since it's also to be kept in two copies. Startup never writes. If it finds just one
+  current copy, as after a power cut in mid-save, the next write saves the table first.
+- **What does a failed write leave in its own block?** The spec only protects the others. Blocks
+  are rewritten in place, so that the table can stay as it is, and the old contents may be gone.
+  It's treated like a write that a power cut interrupted.
+
+## Rules that must always hold
+1. What I was told is written reads back as I wrote it, whenever the power is cut, until I write
+   that block again.
+2. A write that fails or is cut short harms no other block, and its own block never passes off
+   garbage as my data.
+3. No two of my blocks ever share a physical block, and none shares one with the table.
+4. When the spares run out or the table can't be saved, my write fails and says why, and my other
+   blocks stay readable.
+5. Once a chip is formatted, it always has a sound table for startup to find.
+6. The table is rewritten only for a change of mapping, or to replace a copy that's missing.
