@@ -1,0 +1,50 @@
+// Writes single physical blocks so that they can be trusted.
+//
+// Every block that the layer writes ends with a seal, which shows later that the write finished:
+//
+//   4 bytes  a label that says what the block holds
+//   4 bytes  the CRC-32C of everything before it
+//
+// All numbers on the chip are little-endian.
+
+import crc
+import ../flash { Flash, PowerCut, erased_byte }
+
+pub const seal_size = 8
+
+// A data block's label is its logical number, which is always less than this. So no data can pass
+// for a table, and an erased block can't pass for either.
+pub const table_label: u32 = 0xbadb_7ab1
+
+pub fn seal(edit image: [u8], label: u32) {
+  require image.size >= seal_size
+
+  checksum_at = image.size - 4
+  image.store_le32(image.size - seal_size, label)
+  image.store_le32(checksum_at, crc.crc32c(0, image[..checksum_at]))
+}
+
+pub fn is_sealed(image: [u8], label: u32) -> Bool {
+  require image.size >= seal_size
+
+  checksum_at = image.size - 4
+  image.load_le32(image.size - seal_size) == label
+    and image.load_le32(checksum_at) == crc.crc32c(0, image[..checksum_at])
+}
+
+pub fn is_erased(image: [u8]) -> Bool { image.all(byte => byte == erased_byte) }
+
+// Replaces a block's contents. Returns false if the chip reports a failure, or if the block doesn't
+// read back as `image`.
+pub fn write(block: Size, image: [u8], edit read_back: [u8]) -> Bool fails PowerCut {
+  if not (Flash.erase(block) and Flash.program(block, image)) { return false }
+  Flash.read(block, edit read_back)
+  read_back == image
+}
+
+// Empties a block. Returns false if the chip reports a failure, or if anything is left in it.
+pub fn erase(block: Size, edit read_back: [u8]) -> Bool fails PowerCut {
+  if not Flash.erase(block) { return false }
+  Flash.read(block, edit read_back)
+  is_erased(read_back)
+}

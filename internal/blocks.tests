@@ -1,0 +1,44 @@
+import ../flash { Geometry }
+import ../simulated { Chip, Defect }
+
+with Flash = Chip.new(Geometry { block_count: 1, block_size: 64 })
+
+fn sealed(byte: u8, label: u32) -> List<u8> {
+  var image = List.filled(64, byte)
+  seal(edit image, label)
+  image
+}
+
+test "a seal is good only for its own label" {
+  expect is_sealed(sealed(9, 3), 3)
+  expect not is_sealed(sealed(9, 3), 4) and not is_sealed(sealed(9, 3), table_label)
+}
+
+test "any flipped bit breaks a seal" {
+  for bit in 0..64 * 8 {
+    var image = sealed(9, 3)
+    image[bit / 8] ^= u8(1 << (bit % 8))
+    expect not is_sealed(image, 3)
+  }
+}
+
+test "data that's all ones isn't taken for an erased block" {
+  expect not is_erased(sealed(0xff, 0))
+  expect is_erased(List.filled(64, u8(0xff)))
+}
+
+test "a write succeeds on a sound block, and fails with any defect" {
+  var read_back = [u8(0); 64]
+  expect write(0, sealed(1, 0), edit read_back) and write(0, sealed(2, 0), edit read_back)
+  Flash.set_defect(0, each(Defect.all))
+  expect not write(0, sealed(4, 0), edit read_back)
+}
+
+test "an erase fails unless the block ends up empty" {
+  var read_back = [u8(0); 64]
+  expect write(0, sealed(1, 0), edit read_back)
+  Flash.set_defect(0, each(Defect.erase_fails, :erase_tears, :erase_ignored))
+  expect not erase(0, edit read_back)
+  Flash.set_defect(0, none)
+  expect erase(0, edit read_back)
+}
