@@ -1,0 +1,98 @@
+// Says which physical block holds each logical one. The chip is laid out in three areas:
+//
+//   table blocks  where the copies of this mapping are kept
+//   home blocks   one for each logical block, in order
+//   spares        handed out in order, and never taken back
+//
+// Only the spares' owners are saved, and a logical block lives in the last spare that it owns. A
+// spare has one owner, so no saved table can make two logical blocks share a physical one.
+
+import ../flash { BlockCount }
+
+// Two of these hold the table at any time, and the rest take over as they fail.
+pub const table_block_count = 8
+
+// The owner of a spare that turned out to be bad before it held anything.
+const nobody: u32 = 0xffff_ffff
+
+// An encoded mapping is three counts, of the logical blocks, the spares and the spares used, and
+// then the owner of each used spare. Each is 4 bytes.
+const counts_size = 12
+
+pub type Mapping {
+  pub readonly spare_count: BlockCount,
+  owners: List<u32>,  // For each spare that's been used.
+  places: List<u32>,  // For each logical block, its physical one.
+}
+
+pub fn Mapping.new(block_count: BlockCount, spare_count: BlockCount) -> Mapping {
+  require table_block_count + block_count + spare_count <= 1 << 31
+
+  places = List.filled_by(block_count, block => u32(table_block_count + block))
+  Mapping { spare_count, owners: [], places }
+}
+
+pub fn Mapping.block_count(self) -> Size { @places.size }
+
+pub fn Mapping.spares_left(self) -> Size { @spare_count - @owners.size }
+
+pub fn Mapping.find(self, block: Size) -> Size {
+  require block < @block_count()
+
+  @places[block]
+}
+
+// The physical block that the next call of `move_to_spare` or `discard_spare` uses up.
+pub fn Mapping.next_spare(self) -> Size? {
+  if @spares_left() == 0 { none } else { table_block_count + @places.size + @owners.size }
+}
+
+// Gives a logical block the next spare. Nothing leads to its old physical block again.
+pub fn Mapping.move_to_spare(edit self, block: Size) {
+  require block < @block_count(), @spares_left() > 0
+
+  @places[block] = u32(table_block_count + @places.size + @owners.size)
+  @owners.push(u32(block))
+}
+
+pub fn Mapping.discard_spare(edit self) {
+  require @spares_left() > 0
+
+  @owners.push(nobody)
+}
+
+// The largest pool whose mapping still fits in this many bytes when every spare has been used.
+pub fn most_spares(room: Size) -> Int { (room - counts_size).floor_div(4) }
+
+// Leaves the bytes after the mapping as they were.
+pub fn Mapping.encode(self, edit bytes: [u8]) {
+  require @spare_count <= most_spares(bytes.size)
+
+  bytes.store_le32(0, u32(@places.size))
+  bytes.store_le32(4, u32(@spare_count))
+  bytes.store_le32(8, u32(@owners.size))
+  for spare, owner in @owners { bytes.store_le32(counts_size + 4 * spare, owner) }
+}
+
+// Returns none unless the bytes describe a mapping that fills a chip of this many blocks.
+pub fn decode(bytes: [u8], chip_blocks: BlockCount) -> Mapping? {
+  block_count = Int(try bytes.le32(0))
+  spare_count = Int(try bytes.le32(4))
+  used = Int(try bytes.le32(8))
+  if table_block_count + block_count + spare_count != chip_blocks { return none }
+  if used > spare_count or spare_count > most_spares(bytes.size) { return none }
+
+  var mapping = Mapping.new(block_count, spare_count)
+  for spare in 0..used {
+    owner = bytes.load_le32(counts_size + 4 * spare)
+    if owner == nobody {
+      mapping.discard_spare()
+    } else if owner < block_count {
+      mapping.move_to_spare(owner)
+    } else {
+      return none
+    }
+  }
+
+  mapping
+}
