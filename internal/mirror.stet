@@ -1,0 +1,107 @@
+// Keeps two copies of the mapping in the chip's table blocks. A copy is one block:
+//
+//   8 bytes   its number, which is the same in both copies and higher for each save
+//   1 byte    a bit for each table block that has been retired
+//   3 bytes   unused
+//   the rest  the mapping, padded with ones, and then the seal
+
+import ../flash { BlockCount, BlockSize, Flash, PowerCut, erased_byte }
+import ./blocks { seal_size, table_label }
+import ./mapping { Mapping, table_block_count }
+
+const retired_at = 8
+const mapping_at = 12
+
+type TableBlock = Int where 0 <= it < table_block_count
+
+pub type Mirror {
+  // The highest number that may be on the chip. A write that was reported to fail can still leave a
+  // sound copy, so a number is never used for a second attempt.
+  number: u64,
+
+  // The block with the latest copy that's known to be sound. A save never erases it.
+  newest: TableBlock?,
+
+  retired: u8,
+
+  // Whether the last save got as far as two copies.
+  pub readonly is_complete: Bool,
+}
+
+// For a chip that has no table yet.
+pub fn Mirror.new() -> Mirror {
+  Mirror { number: 0, newest: none, retired: 0, is_complete: false }
+}
+
+// The largest pool that a table in a block of this size can describe.
+pub fn most_spares(block_size: BlockSize) -> Int {
+  mapping.most_spares(block_size - mapping_at - seal_size)
+}
+
+pub fn Mirror.blocks_left(self) -> Int { table_block_count - @retired.count_ones() }
+
+// Writes two copies, one after the other, and returns false if it runs out of table blocks. Until
+// it returns true, a restart may find either this mapping or an earlier one.
+pub fn Mirror.save(edit self, current: Mapping, edit image: [u8], edit read_back: [u8]) -> Bool
+    fails PowerCut {
+  @is_complete = false
+
+  // Retiring a table block changes the table, so both copies are then written again.
+  while not @is_complete {
+    @number = @number.checked_add(1) else return false
+    @encode(current, edit image)
+
+    first = @next_block() else return false
+    if not @write_copy(first, image, edit read_back) { continue }
+    second = @next_block() else return false
+    @is_complete = @write_copy(second, image, edit read_back)
+  }
+
+  true
+}
+
+fn Mirror.encode(self, current: Mapping, edit image: [u8]) {
+  image.fill(erased_byte)
+  image.store_le64(0, @number)
+  image[retired_at] = @retired
+  current.encode(edit image[mapping_at..image.size - seal_size])
+  blocks.seal(edit image, table_label)
+}
+
+fn Mirror.next_block(self) -> TableBlock? {
+  for block in 0..table_block_count {
+    if @newest != block and (@retired & bit(block)) == 0 { return block }
+  }
+
+  none
+}
+
+// Retires the block if the copy can't be written there.
+fn Mirror.write_copy(edit self, block: TableBlock, image: [u8], edit read_back: [u8]) -> Bool {
+  is_written = not Flash.is_marked_bad(block) and blocks.write(block, image, edit read_back)
+  if is_written { @newest = block } else { @retired |= bit(block) }
+  is_written
+}
+
+fn bit(block: TableBlock) -> u8 { u8(1) << block }
+
+// Returns the sound copy with the highest number, or none if no copy is sound.
+pub fn load(chip_blocks: BlockCount, edit image: [u8]) -> (Mirror, Mapping)? fails PowerCut {
+  var mirror = Mirror.new(), found: Mapping? = none
+  for block in 0..min(table_block_count, chip_blocks) {
+    if Flash.is_marked_bad(block) { continue }
+    Flash.read(block, edit image)
+    if not blocks.is_sealed(image, table_label) { continue }
+    stored = mapping.decode(image[mapping_at..image.size - seal_size], chip_blocks) else continue
+
+    number = image.load_le64(0)
+    if found is none or number > mirror.number {
+      mirror = Mirror { number, newest: block, retired: image[retired_at], is_complete: false }
+      found = stored
+    } else if number == mirror.number {
+      mirror.is_complete = true
+    }
+  }
+
+  (mirror, try found)
+}

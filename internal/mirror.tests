@@ -1,0 +1,105 @@
+import ../flash { Geometry }
+import ../simulated { Chip, Defect }
+
+// After the table blocks, it has four home blocks and four spares.
+const geometry = Geometry { block_count: 16, block_size: 64 }
+
+with Flash = Chip.new(geometry)
+
+fn after_moves(moves: [Size]) -> Mapping {
+  var result = Mapping.new(4, 4)
+  for block in moves { result.move_to_spare(block) }
+  result
+}
+
+fn Mirror.save_moves(edit self, moves: [Size]) -> Bool {
+  var image = [u8(0); 64], read_back = [u8(0); 64]
+  @save(after_moves(moves), edit image, edit read_back)
+}
+
+fn find_table() -> (Mirror, Mapping)? {
+  var image = [u8(0); 64]
+  load(16, edit image)
+}
+
+fn restart() -> (Mirror, Mapping) { find_table() else panic("no sound copy") }
+
+test "a new chip has no table" { expect find_table() is none }
+
+test "the last mapping that was saved is found, even if either copy decays" {
+  var mirror = Mirror.new()
+  expect mirror.save_moves([]) and mirror.save_moves([2])
+  expect restart().1 == after_moves([2]) and restart().0.is_complete
+
+  Flash.decay(each(0, 1))
+  expect restart().1 == after_moves([2]) and not restart().0.is_complete
+}
+
+test "a table block that fails is replaced, and stays retired after a restart" {
+  var mirror = Mirror.new()
+  expect mirror.save_moves([])
+  failing = each(0, 1)
+  Flash.set_defect(failing, each(Defect.all))
+  expect mirror.save_moves([1])
+
+  var (reloaded, found) = restart()
+  expect found == after_moves([1]) and reloaded.is_complete and reloaded.blocks_left() == 7
+  erases = Flash.erase_count(failing)
+  expect reloaded.save_moves([1, 3])
+  expect restart().1 == after_moves([1, 3]) and Flash.erase_count(failing) == erases
+}
+
+test "table blocks that arrive bad are passed over" {
+  for block in [0, 1, 2, 4, 5, 6] { Flash.mark_bad(block) }
+  var mirror = Mirror.new()
+  expect mirror.save_moves([0])
+  expect restart().1 == after_moves([0]) and restart().0.is_complete
+}
+
+test "the last sound copy is kept when every other table block fails" {
+  // An ignored erase does no harm to a block that's still blank.
+  for block in 0..8 { _ = Flash.program(block, [u8(0); 64]) }
+
+  var mirror = Mirror.new()
+  expect mirror.save_moves([])
+  survivor = each(0..8)
+  defect = each(Defect.all)
+  for block in 0..8 {
+    if block != survivor { Flash.set_defect(block, defect) }
+  }
+
+  expect not mirror.save_moves([3]) and not mirror.is_complete
+  expect not mirror.save_moves([3])
+  expect [after_moves([]), after_moves([3])].has(restart().1)
+}
+
+// The first cut can leave one copy behind the other. If the second save then began with the newer
+// one, a second cut would bring back a mapping that had already been replaced.
+test "power cuts in two saves running never lose the mapping that startup last found" {
+  for first_cut in 0..6 {
+    for second_cut in 0..6 {
+      for seed in 0..4 {
+        with Flash = Chip.new(geometry, seed: seed) {
+          var mirror = Mirror.new(), moves = List<Size>()
+          expect mirror.save_moves(moves)
+          for block, cut in [first_cut, second_cut] {
+            Flash.cut_power_after(cut)
+            expect mirror.save_moves(moves + [block]) fails PowerCut {}
+            Flash.restore_power()
+
+            (reloaded, found) = restart()
+            if found != after_moves(moves) { moves.push(block) }
+            expect found == after_moves(moves)
+            mirror = copy reloaded
+          }
+        }
+      }
+    }
+  }
+}
+
+test "a copy's number never wraps around" {
+  var mirror = Mirror { ..Mirror.new(), number: u64.max_value() - 1 }
+  expect mirror.save_moves([0]) and not mirror.save_moves([0, 1])
+  expect restart().1 == after_moves([0])
+}
