@@ -196,3 +196,8 @@ test "decayed data is reported, and can be written over" {
   volume.write(2, record(2))
   expect_others_intact(edit volume, -1)
 }
+
+test "a chip with room for just one copy of the table isn't formatted" {
+  for block in 1..8 { Flash.mark_bad(block) }
+  expect format(4) fails :table_not_saved
+}
