@@ -23,6 +23,22 @@ pub type Mapping {
   pub readonly spare_count: BlockCount,
   owners: List<u32>,  // For each spare that's been used.
   places: List<u32>,  // For each logical block, its physical one.
+} where owners.size <= spare_count, table_block_count + places.size + spare_count <= 1 << 31
+  // Each block is at home, or in a spare that it owns.
+  claim every block, place in @places {
+    spare = place - table_block_count - @places.size
+    place == table_block_count + block or (0 <= spare < @owners.size and @owners[spare] == block)
+  }
+
+// In any mapping, two logical blocks are in different physical ones, which are on the chip, outside
+// the table's blocks and before any spare that's still to be handed out.
+pub proof fn blocks_are_never_shared(mapping: Mapping, a: Size, b: Size) {
+  require a < mapping.block_count(), b < mapping.block_count(), a != b
+  claim mapping.find(a) != mapping.find(b)
+  claim table_block_count
+    <= mapping.find(a)
+    < table_block_count + mapping.block_count() + mapping.spare_count
+  claim if mapping.next_spare() is some(spare) { mapping.find(a) < spare }
 }
 
 pub fn Mapping.new(block_count: BlockCount, spare_count: BlockCount) -> Mapping {
@@ -50,6 +66,10 @@ pub fn Mapping.next_spare(self) -> Size? {
 // Gives a logical block the next spare. Nothing leads to its old physical block again.
 pub fn Mapping.move_to_spare(edit self, block: Size) {
   require block < @block_count(), @spares_left() > 0
+  claim (old self).next_spare() == @find(block)
+  claim every other in 0..@block_count() {
+    other == block or @find(other) == (old self).find(other)
+  }
 
   @places[block] = u32(table_block_count + @places.size + @owners.size)
   @owners.push(u32(block))
