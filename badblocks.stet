@@ -72,6 +72,8 @@ pub fn format(spares: Size) -> Volume fails Problem | PowerCut uses flash.Flash 
 
 // Opens a formatted chip, using the newest sound copy of its table. It only reads.
 pub fn mount() -> Volume fails Problem | PowerCut uses flash.Flash {
+  claim Flash.erase never called and Flash.program never called
+
   geometry = Flash.geometry()
   var image = new_buffer(geometry.block_size)
   (copies, found) = mirror.load(geometry.block_count, edit image) else fail :no_table
@@ -126,6 +128,32 @@ fn read_sealed(place: Size, block: Size, edit image: [u8]) {
 // Replaces a block's contents. Once this returns, they survive any power cut. If it fails, other
 // blocks are untouched, and this one may hold its old contents, hold the new ones, or fail to read.
 pub fn Volume.write(edit self, block: Int, bytes: [u8]) fails Problem | PowerCut uses flash.Flash {
+  // Whether it succeeds, fails or is cut short, no other block is moved, erased or programmed.
+  claim @block_count() == (old self).block_count()
+  claim every other in 0..@block_count() {
+    other == block or @mapping.find(other) == (old self).mapping.find(other)
+  }
+
+  claim before Flash.erase(target) { not (old self).holds_other_block(target, block) }
+  claim before Flash.program(target, _) { not (old self).holds_other_block(target, block) }
+
+  // It's acknowledged only once these bytes have been checked where the block now is, and the table
+  // is saved.
+  claim if succeeds {
+    any blocks.write(target, image, _) returned is_good {
+      is_good and target == @mapping.find(block) and image.starts_with(bytes)
+    }
+  }
+
+  claim if succeeds { @mirror.is_complete }
+
+  // A complete table is left alone unless the block has moved.
+  claim if 0 <= block < @block_count() and (old self).mirror.is_complete {
+    Mirror.save never called or @mapping.find(block) != (old self).mapping.find(block)
+  }
+
+  claim if fails Problem.out_of_spares { @spares_left() == 0 }
+
   place = @physical_block(block)
   if bytes.size != @block_size() { fail :wrong_size }
 
@@ -139,6 +167,10 @@ pub fn Volume.write(edit self, block: Int, bytes: [u8]) fails Problem | PowerCut
   // The data goes first, so that no table ever leads to a spare that doesn't have it yet.
   @move(block, :image)
   @save_table()
+}
+
+spec fn Volume.holds_other_block(self, place: Int, block: Int) -> Bool {
+  any other in 0..@block_count() { other != block and @mapping.find(other) == place }
 }
 
 // What a block's new place has to hold.

@@ -44,6 +44,14 @@ pub fn Mirror.blocks_left(self) -> Int { table_block_count - @retired.count_ones
 // it returns true, a restart may find either this mapping or an earlier one.
 pub fn Mirror.save(edit self, current: Mapping, edit image: [u8], edit read_back: [u8]) -> Bool
     fails PowerCut {
+  claim never uses Flash except [Mirror.write_copy]
+  claim @is_complete == (succeeds and result)
+  claim if @is_complete {
+    any blocks.write(first, one, _) returned true {
+      any blocks.write(second, other, _) returned true { first != second and one == other }
+    }
+  }
+
   @is_complete = false
 
   // Retiring a table block changes the table, so both copies are then written again.
@@ -78,6 +86,10 @@ fn Mirror.next_block(self) -> TableBlock? {
 
 // Retires the block if the copy can't be written there.
 fn Mirror.write_copy(edit self, block: TableBlock, image: [u8], edit read_back: [u8]) -> Bool {
+  proved require @newest != block
+  claim before Flash.erase(target) { target == block }
+  claim @newest == if succeeds and result { some(block) } else { old @newest }
+
   is_written = not Flash.is_marked_bad(block) and blocks.write(block, image, edit read_back)
   if is_written { @newest = block } else { @retired |= bit(block) }
   is_written
