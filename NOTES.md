@@ -21,3 +21,14 @@
    blocks stay readable.
 5. Once a chip is formatted, it always has a sound table for startup to find.
 6. The table is rewritten only for a change of mapping, or to replace a copy that's missing.
+
+## Other rules that a user would notice
+- One failed erase, program or read-back retires a block, even if the fault would have passed.
+- With no spare left, a failing block stays mapped, and each later write tries it again. Writes to
+  sound blocks still work.
+- A bad block is remembered across a restart only once a table that records it has been saved.
+  Otherwise it's tried again, so `spares_left` and `table_blocks_left` can rise after a restart.
+- `spares_left` counts spares that haven't been tried, including any that arrived bad.
+- A chip with a sound table can't be formatted again, since that would forget its retired blocks.
+- A format that fails with `table_not_saved` may leave one copy. The chip then mounts as an empty
+  volume, whose writes fail until a second copy can be saved.

@@ -1,6 +1,6 @@
 // Makes a cheap flash chip look like an unbroken run of good blocks.
 //
-//     var volume = badblocks.mount() catch :no_table { badblocks.format(spares: 20) }
+//     var volume = badblocks.mount() catch Problem.no_table { badblocks.format(spares: 20) }
 //     volume.write(7, record)
 //     stored = volume.read(7)
 //
@@ -50,8 +50,9 @@ pub unique type Volume {
   read_back: List<u8>,
 } where image.size >= seal_size, read_back.size == image.size
 
-// Erases a new chip, and sets this many of its blocks aside as spares. Blocks that have arrived bad
-// take theirs at once. If the power is cut, `mount` finds either the empty volume or no table.
+// Makes an empty volume on a new chip, with this many blocks set aside as spares. Blocks that have
+// arrived bad take theirs at once. If the power is cut, `mount` finds either the empty volume or no
+// table.
 pub fn format(spares: Size) -> Volume fails Problem | PowerCut uses flash.Flash {
   geometry = Flash.geometry()
   block_count = geometry.block_count - table_block_count - spares

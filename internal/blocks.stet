@@ -37,6 +37,7 @@ pub fn is_erased(image: [u8]) -> Bool { image.all(byte => byte == erased_byte) }
 // Replaces a block's contents. Returns false if the chip reports a failure, or if the block doesn't
 // read back as `image`.
 pub fn write(block: Size, image: [u8], edit read_back: [u8]) -> Bool fails PowerCut {
+  require read_back.size == image.size
   claim if succeeds and result {
     Flash.program(block, image) returned true and read_back == image
   }
