@@ -3,8 +3,8 @@ import ../simulated { Chip, Defect }
 
 with Flash = Chip.new(Geometry { block_count: 1, block_size: 64 })
 
-fn sealed(byte: u8, label: u32) -> List<u8> {
-  var image = List.filled(64, byte)
+fn sealed(byte: u8, label: u32, size: Size = 64) -> List<u8> {
+  var image = List.filled(size, byte)
   seal(edit image, label)
   image
 }
@@ -14,9 +14,17 @@ test "a seal is good only for its own label" {
   expect not is_sealed(sealed(9, 3), 4) and not is_sealed(sealed(9, 3), table_label)
 }
 
+// Chips in the field hold this format. The checksum was worked out by another program.
+test "a seal is the label, and then the CRC-32C of all that's before it" {
+  expect sealed(9, 0x0102_0304, 520).last_items(8) == [4, 3, 2, 1, 0x6e, 0xcf, 0x95, 0x2e]
+}
+
 test "any flipped bit breaks a seal" {
-  for bit in 0..64 * 8 {
-    var image = sealed(9, 3)
+  size = each(64, 67, 520, 4096)
+  intact = sealed(9, 3, size)
+  expect is_sealed(intact, 3)
+  for bit in 0..size * 8 {
+    var image = copy intact
     image[bit / 8] ^= u8(1 << (bit % 8))
     expect not is_sealed(image, 3)
   }

@@ -39,6 +39,13 @@ test "a mapping decodes as it was encoded" (moves: List<Block?>) {
   expect decode(bytes, 8 + 4 + moves.size + 1) == mapping
 }
 
+test "counts and owners too large for 16 bits decode as they were encoded" {
+  var mapping = Mapping.new(70_000, 66_000), bytes = List.filled(12 + 4 * 66_000, u8(0))
+  for spare in 0..65_900 { mapping.move_to_spare(69_999 - spare) }
+  mapping.encode(edit bytes)
+  expect decode(bytes, 8 + 70_000 + 66_000) == mapping
+}
+
 test "an impossible mapping is refused" {
   expect decode(bytes_of([3, 1, 1, 2]), 12) is not none
   expect decode(bytes_of([3, 1, 1, 2]), 13) is none     // It's for another chip.

@@ -1,3 +1,4 @@
+import codec
 import ../flash { Geometry }
 import ../simulated { Chip, Defect }
 
@@ -25,6 +26,58 @@ fn find_table() -> (Mirror, Mapping)? {
 fn restart() -> (Mirror, Mapping) { find_table() else panic("no sound copy") }
 
 test "a new chip has no table" { expect find_table() is none }
+
+// Chips in the field hold this format. The checksum was worked out by another program.
+test "a copy is its number, the retired table blocks, the mapping and a seal" {
+  var current = Mapping.new(4, 4), image = [u8(0); 64]
+  current.discard_spare()
+  current.move_to_spare(1)
+  Mirror { ..Mirror.new(), number: 3, retired: 1 }.encode(current, edit image)
+  expect codec.hex(image)
+    == [
+      "0300000000000000",
+      "01ffffff",
+      "040000000400000002000000ffffffff01000000",
+      "ff".repeat(24),
+      "b17adbba6d5a2e03",
+    ].join("")
+}
+
+// Puts a sound copy in a table block, whatever the others hold.
+fn plant(block: Size, number: u64, moves: [Size]) {
+  var image = [u8(0); 64], read_back = [u8(0); 64]
+  Mirror { ..Mirror.new(), number }.encode(after_moves(moves), edit image)
+  expect blocks.write(block, image, edit read_back)
+}
+
+test "the copy with the highest number is taken, wherever it is" {
+  older = each(0..8)
+  newer = each(0..8)
+  number: u64 = each(1, 1 << 8, 1 << 32, 1 << 63)
+  plant(older, number - 1, [])
+  plant(newer, number, [2])
+  (mirror, found) = restart()
+  expect found == after_moves([2]) and mirror.newest == newer and not mirror.is_complete
+}
+
+test "two copies of an older table don't make the newest one complete" {
+  newer = each(0..3)
+  for block in 0..3 { plant(block, 1, []) }
+  plant(newer, 2, [2])
+  expect restart().1 == after_moves([2]) and not restart().0.is_complete
+}
+
+// A marked block can never be erased, so a table there would outrank the real ones for good.
+test "a block that the factory marked isn't believed, even if it looks like a newer table" {
+  marked = each(0..8)
+  plant(marked, 99, [3])
+  Flash.mark_bad(marked)
+  expect find_table() is none
+
+  var mirror = Mirror.new()
+  expect mirror.save_moves([1])
+  expect restart().1 == after_moves([1])
+}
 
 test "the last mapping that was saved is found, even if either copy decays" {
   var mirror = Mirror.new()
