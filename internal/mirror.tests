@@ -67,6 +67,15 @@ test "two copies of an older table don't make the newest one complete" {
   expect restart().1 == after_moves([2]) and not restart().0.is_complete
 }
 
+test "a sealed copy of an impossible mapping doesn't hide a sound one" {
+  impossible = each(0, 1)
+  var image = [u8(0); 64], read_back = [u8(0); 64]
+  Mirror { ..Mirror.new(), number: 9 }.encode(Mapping.new(5, 4), edit image)
+  expect blocks.write(impossible, image, edit read_back)
+  plant(1 - impossible, 1, [2])
+  expect restart().1 == after_moves([2])
+}
+
 // A marked block can never be erased, so a table there would outrank the real ones for good.
 test "a block that the factory marked isn't believed, even if it looks like a newer table" {
   marked = each(0..8)

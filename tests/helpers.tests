@@ -3,5 +3,7 @@ import badblocks/flash { Geometry }
 // With four spares, it has table blocks 0 to 7, home blocks 8 to 11 and spares 12 to 15.
 pub const small_chip = Geometry { block_count: 16, block_size: 64 }
 
-// A block's worth of data for the small chip, which differs for each value below 256.
-pub fn record(value: Int) -> List<u8> { List.filled_by(56, at => u8.wrap(value * 37 + at * 11)) }
+// A block's worth of data, by default for the small chip, which differs for each value below 256.
+pub fn record(value: Int, size: Size = 56) -> List<u8> {
+  List.filled_by(size, at => u8.wrap(value * 37 + at * 11))
+}

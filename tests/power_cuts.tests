@@ -14,7 +14,7 @@ type Outcome = acknowledged | refused(Problem) | cut
 
 fn write_both(edit volume: Volume, edit model: [Expected], block: Size, value: Int) -> Outcome {
   model[block].unfinished.push(value)
-  volume.write(block, record(value)) catch e {
+  volume.write(block, record(value, volume.block_size())) catch e {
     match e {
       PowerCut(_) => return :cut
       Problem(problem) => return :refused(problem)
@@ -40,8 +40,9 @@ fn expect_agreement(volume: Volume, model: [Expected]) {
       continue
     }
 
-    expect (expected.acknowledged is some(value) and bytes == record(value))
-      or expected.unfinished.any(attempt => bytes == record(attempt))
+    size = volume.block_size()
+    expect (expected.acknowledged is some(value) and bytes == record(value, size))
+      or expected.unfinished.any(attempt => bytes == record(attempt, size))
   }
 }
 
@@ -108,7 +109,7 @@ test "a format that's cut short leaves an empty volume, or a chip that can be fo
 // blocks used up.
 test "a chip's whole life agrees with a plain list of blocks" (seed: u32) {
   var rng = random.new(seed)
-  geometry = Geometry { block_count: 20, block_size: 64 }
+  geometry = Geometry { block_count: 20, block_size: each(64, 131) }
   glitches = [0.0, 0.01, 0.1][rng.below(3)]
   with Flash = Chip.new(geometry, Faults { glitches }, rng.below(1 << 32)) {
     var volume = format(8), model = List.filled(4, Expected {})

@@ -197,36 +197,11 @@ test "decayed data is reported, and can be written over" {
   expect_others_intact(edit volume, -1)
 }
 
-test "a large block that's wrong in any one byte is reported" {
-  with Flash = Chip.new(Geometry { block_count: 16, block_size: 520 }) {
-    var volume = format(4)
-    for at in 0..volume.block_size() {
-      volume.write(2, List.filled(512, u8(0xff)))
-      var stray = List.filled(520, u8(0xff))
-      stray[at] = 0xef
-      expect Flash.program(volume.physical_block(2), stray)
-      expect volume.read(2) fails :damaged
-    }
-  }
-}
-
 test "a block that holds another block's data is reported" {
   var volume = filled_volume(), image = [u8(0); 64]
   Flash.read(each(0, 8), edit image)
   expect Flash.erase(9) and Flash.program(9, image)
   expect volume.read(1) fails :damaged
-}
-
-test "on a chip of more than 65,536 blocks, a spare still has its owner after a restart" {
-  with Flash = Chip.new(Geometry { block_count: 66_000, block_size: 64 }) {
-    var volume = format(4)
-    volume.write(5, record(1))
-    Flash.set_defect(volume.physical_block(65_536 + 5), :erase_fails)
-    volume.write(65_536 + 5, record(2))
-
-    volume = mount()
-    expect volume.read(5) == record(1) and volume.read(65_536 + 5) == record(2)
-  }
 }
 
 test "a chip with room for just one copy of the table isn't formatted" {

@@ -1,0 +1,80 @@
+// Tries what the small chip can't show: large blocks, large block numbers and large pools.
+
+import badblocks { format, mount }
+import badblocks/flash { Flash, Geometry }
+import badblocks/simulated { Chip }
+import ./helpers { record }
+
+const large_blocks = Geometry { block_count: 16, block_size: 520 }
+const many_blocks = Geometry { block_count: 66_000, block_size: 64 }
+
+test "a block of any size reads back whole, by either call" {
+  block_size = each(65, 520, 4096, 70_001)
+  with Flash = Chip.new(Geometry { block_count: 16, block_size }) {
+    written = record(7, block_size - 8)
+    var volume = format(4), bytes = List.filled(written.size, u8(0))
+    volume.write(2, written)
+
+    volume = mount()
+    volume.read_into(2, edit bytes)
+    expect volume.read(2) == written and bytes == written
+  }
+}
+
+test "a large block that's wrong in any one byte is reported" with Flash = Chip.new(large_blocks) {
+  var volume = format(4)
+  for at in 0..volume.block_size() {
+    volume.write(2, List.filled(512, u8(0xff)))
+    var stray = List.filled(520, u8(0xff))
+    stray[at] = 0xef
+    expect Flash.program(volume.physical_block(2), stray)
+    expect volume.read(2) fails :damaged
+  }
+}
+
+test "a block past 65,535 keeps its spare after a restart" with Flash = Chip.new(many_blocks) {
+  var volume = format(4)
+  volume.write(5, record(1))
+  Flash.set_defect(volume.physical_block(65_536 + 5), :erase_fails)
+  volume.write(65_536 + 5, record(2))
+
+  volume = mount()
+  expect volume.read(5) == record(1) and volume.read(65_536 + 5) == record(2)
+}
+
+test "a block past 65,535 isn't mistaken for a lower one" with Flash = Chip.new(many_blocks) {
+  var volume = format(4), image = [u8(0); 64]
+  volume.write(5, record(1))
+  Flash.read(volume.physical_block(5), edit image)
+  expect Flash.program(volume.physical_block(65_536 + 5), image)
+  expect volume.read(65_536 + 5) fails :damaged
+}
+
+test "formatting reaches the last block of a large chip" with Flash = Chip.new(many_blocks) {
+  last_home = 66_000 - 4 - 1
+  Flash.mark_bad(last_home)
+  expect Flash.program(last_home - 1, [u8(0); 64])
+
+  volume = format(4)
+  expect volume.physical_block(volume.block_count() - 1) == last_home + 1
+  expect volume.read(volume.block_count() - 2) fails :blank
+}
+
+// The sizes are those that the README gives.
+test "the largest pool can be used to its last spare" {
+  (block_size, spares) = each((520, 122), (4096, 1016))
+  with Flash = Chip.new(Geometry { block_count: 8 + 3 + spares, block_size }) {
+    expect format(spares + 1) fails :pool_too_large
+    var volume = format(spares)
+    for value in 0..spares {
+      Flash.set_defect(volume.physical_block(value % 3), :erase_fails)
+      volume.write(value % 3, record(value, block_size - 8))
+    }
+
+    volume = mount()
+    expect volume.spares_left() == 0
+    for value in spares - 3..spares {
+      expect volume.read(value % 3) == record(value, block_size - 8)
+    }
+  }
+}
