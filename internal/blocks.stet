@@ -16,8 +16,35 @@ pub const seal_size = 8
 // for a table, and an erased block can't pass for either.
 pub const table_label: u32 = 0xbadb_7ab1
 
+// The format above, for claims to compare the code with.
+pub spec fn has_seal(image: [u8], label: Int) -> Bool {
+  image.size >= 8
+    and image.load_le32(image.size - 8) == label
+    and image.load_le32(image.size - 4) == crc.crc32c_of(0, image[..image.size - 4])
+}
+
+// The image is these bytes, and then a seal with this label.
+pub spec fn holds(image: [u8], label: Int, bytes: [u8]) -> Bool {
+  has_seal(image, label) and image[..image.size - 8] == bytes
+}
+
+// A block that's wrong in one byte is never taken for sound, wherever that byte is.
+pub proof fn a_wrong_byte_breaks_a_seal(image: [u8], label: u32, at: Size, byte: u8, other: u32) {
+  require has_seal(image, label), at < image.size, byte != image[at]
+  claim not has_seal(image.with_item_at(at, byte), other)
+
+  if at < image.size - 4 {
+    crc.crc32c_shows_change(0, image[..image.size - 4], at, byte)
+    prove image.with_item_at(at, byte)[..image.size - 4]
+      == image[..image.size - 4].with_item_at(at, byte)
+  } else {
+    prove image.with_item_at(at, byte)[..image.size - 4] == image[..image.size - 4]
+  }
+}
+
 pub fn seal(edit image: [u8], label: u32) {
   require image.size >= seal_size
+  claim holds(image, label, (old image)[..image.size - seal_size])
 
   checksum_at = image.size - 4
   image.store_le32(image.size - seal_size, label)
@@ -26,13 +53,28 @@ pub fn seal(edit image: [u8], label: u32) {
 
 pub fn is_sealed(image: [u8], label: u32) -> Bool {
   require image.size >= seal_size
+  claim result == has_seal(image, label)
 
   checksum_at = image.size - 4
   image.load_le32(image.size - seal_size) == label
     and image.load_le32(checksum_at) == crc.crc32c(0, image[..checksum_at])
 }
 
-pub fn is_erased(image: [u8]) -> Bool { image.all(byte => byte == erased_byte) }
+pub spec fn is_blank(image: [u8]) -> Bool {
+  every byte in image { byte == 0xff }
+}
+
+pub fn is_erased(image: [u8]) -> Bool {
+  claim result == is_blank(image)
+
+  image.all(byte => byte == erased_byte)
+}
+
+// An erased block can't pass for data or for a table.
+pub proof fn a_blank_block_has_no_seal(image: [u8], label: u32) {
+  require is_blank(image), label <= table_label
+  claim not has_seal(image, label)
+}
 
 // Replaces a block's contents. Returns false if the chip reports a failure, or if the block doesn't
 // read back as `image`.
