@@ -30,6 +30,12 @@ pub type Mapping {
     place == table_block_count + block or (0 <= spare < @owners.size and @owners[spare] == block)
   }
 
+  // It's in the last spare that it owns, so the owners alone say where every block is.
+  claim every spare, owner in @owners {
+    owner == nobody
+      or (owner < @places.size and @places[owner] >= table_block_count + @places.size + spare)
+  }
+
 // In any mapping, two logical blocks are in different physical ones, which are on the chip, outside
 // the table's blocks and before any spare that's still to be handed out.
 pub proof fn blocks_are_never_shared(mapping: Mapping, a: Size, b: Size) {
@@ -84,18 +90,60 @@ pub fn Mapping.discard_spare(edit self) {
 // The largest pool whose mapping still fits in this many bytes when every spare has been used.
 pub fn most_spares(room: Size) -> Int { (room - counts_size).floor_div(4) }
 
+// The size of the chip that this mapping fills.
+pub spec fn Mapping.chip_blocks(self) -> Int { table_block_count + @places.size + @spare_count }
+
+// The bytes start with this mapping's encoding, and have room for it to use all of its spares.
+pub spec fn Mapping.is_encoded_in(self, bytes: [u8]) -> Bool {
+  bytes.size >= 12 + 4 * @spare_count
+    and bytes.load_le32(0) == @places.size
+    and bytes.load_le32(4) == @spare_count
+    and bytes.load_le32(8) == @owners.size
+    and every spare, owner in @owners { bytes.load_le32(12 + 4 * spare) == owner }
+}
+
+// No bytes are the encoding of two mappings.
+pub proof fn encodings_differ(a: Mapping, b: Mapping, bytes: [u8]) {
+  require a.is_encoded_in(bytes), b.is_encoded_in(bytes)
+  claim a == b
+
+  prove a.owners == b.owners
+  prove every block in 0..a.places.size { a.places[block] == b.places[block] }
+}
+
 // Leaves the bytes after the mapping as they were.
 pub fn Mapping.encode(self, edit bytes: [u8]) {
   require @spare_count <= most_spares(bytes.size)
+  claim @is_encoded_in(bytes)
 
   bytes.store_le32(0, u32(@places.size))
   bytes.store_le32(4, u32(@spare_count))
   bytes.store_le32(8, u32(@owners.size))
-  for spare, owner in @owners { bytes.store_le32(counts_size + 4 * spare, owner) }
+  for spare, owner in @owners {
+    invariant bytes.load_le32(0) == @places.size and bytes.load_le32(4) == @spare_count
+    invariant bytes.load_le32(8) == @owners.size
+    invariant every done in 0..spare { bytes.load_le32(12 + 4 * done) == @owners[done] }
+
+    bytes.store_le32(counts_size + 4 * spare, owner)
+  }
 }
 
 // Returns none unless the bytes describe a mapping that fills a chip of this many blocks.
 pub fn decode(bytes: [u8], chip_blocks: BlockCount) -> Mapping? {
+  claim never panics
+  claim if result is some(found) {
+    found.is_encoded_in(bytes) and found.chip_blocks() == chip_blocks
+  }
+
+  // Whatever was encoded for this chip comes back.
+  claim every saved: Mapping {
+    if saved.is_encoded_in(bytes) and saved.chip_blocks() == chip_blocks { result == saved }
+  } by {
+    if result is some(found) {
+      if saved.is_encoded_in(bytes) { encodings_differ(found, saved, bytes) }
+    }
+  }
+
   block_count = Int(try bytes.le32(0))
   spare_count = Int(try bytes.le32(4))
   used = Int(try bytes.le32(8))
@@ -104,6 +152,10 @@ pub fn decode(bytes: [u8], chip_blocks: BlockCount) -> Mapping? {
 
   var mapping = Mapping.new(block_count, spare_count)
   for spare in 0..used {
+    invariant mapping.places.size == block_count and mapping.spare_count == spare_count
+    invariant mapping.owners.size == spare
+    invariant every done in 0..spare { bytes.load_le32(12 + 4 * done) == mapping.owners[done] }
+
     owner = bytes.load_le32(counts_size + 4 * spare)
     if owner == nobody {
       mapping.discard_spare()
