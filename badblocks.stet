@@ -105,6 +105,25 @@ pub fn Volume.physical_block(self, block: Int) -> Size fails Problem {
 
 // Returns a block's contents.
 pub fn Volume.read(self, block: Int) -> List<u8> fails Problem | PowerCut uses flash.Flash {
+  claim never uses Flash except [Flash.read]
+  claim if 0 <= block < @block_count() {
+    Flash.read(@mapping.find(block)) called and Flash.read.calls.size == 1
+  } else {
+    fails Problem.no_such_block
+  }
+
+  // It returns whatever is sealed with this block's own number, and nothing else.
+  claim (fails PowerCut) == (Flash.read failed PowerCut)
+  claim every Flash.read(_, image) returned _ {
+    if blocks.has_seal(image, block) {
+      succeeds and blocks.holds(image, block, result)
+    } else {
+      fails Problem(problem) and problem == problem_with(image)
+    }
+  }
+
+  claim if succeeds { result.size == @block_size() }
+
   var image = List.filled(@image.size, u8(0))
   read_sealed(@physical_block(block), block, edit image)
   image.truncate(@block_size())
@@ -114,10 +133,33 @@ pub fn Volume.read(self, block: Int) -> List<u8> fails Problem | PowerCut uses f
 // Like `read`, but it doesn't allocate. If it fails, `bytes` is left as it was.
 pub fn Volume.read_into(edit self, block: Int, edit bytes: [u8]) fails Problem | PowerCut
     uses flash.Flash {
+  claim never uses Flash except [Flash.read]
+  claim if 0 <= block < @block_count() and bytes.size == @block_size() {
+    Flash.read(@mapping.find(block)) called and Flash.read.calls.size == 1
+  } else {
+    fails Problem.no_such_block or fails Problem.wrong_size
+  }
+
+  claim (fails PowerCut) == (Flash.read failed PowerCut)
+  claim every Flash.read(_, image) returned _ {
+    if blocks.has_seal(image, block) {
+      succeeds and blocks.holds(image, block, bytes)
+    } else {
+      fails Problem(problem) and problem == problem_with(image)
+    }
+  }
+
+  claim if fails { bytes == old bytes }
+  claim @mapping == old @mapping and @mirror == old @mirror
+
   place = @physical_block(block)
   if bytes.size != @block_size() { fail :wrong_size }
   read_sealed(place, block, edit @image)
   bytes.copy_from(@image[..bytes.size])
+}
+
+spec fn problem_with(unsealed: [u8]) -> Problem {
+  if blocks.is_blank(unsealed) { :blank } else { :damaged }
 }
 
 fn read_sealed(place: Size, block: Size, edit image: [u8]) {
@@ -138,15 +180,22 @@ pub fn Volume.write(edit self, block: Int, bytes: [u8]) fails Problem | PowerCut
   claim before Flash.erase(target) { not (old self).holds_other_block(target, block) }
   claim before Flash.program(target, _) { not (old self).holds_other_block(target, block) }
 
-  // It's acknowledged only once these bytes have been checked where the block now is, and the table
-  // is saved.
+  // It's acknowledged only once these bytes, sealed as `read` expects, have been checked where the
+  // block now is, and the table is saved.
   claim if succeeds {
-    any blocks.write(target, image, _) returned is_good {
-      is_good and target == @mapping.find(block) and image.starts_with(bytes)
-    }
+    last blocks.write(@mapping.find(block), image, _) returned true
+      and blocks.holds(image, block, bytes)
   }
 
   claim if succeeds { @mirror.is_complete }
+
+  // The table counts as saved only while the last one that was saved has every block where it is.
+  claim if @mirror.is_complete {
+    (last Mirror.save(_, saved, _, _) returned true and saved.agrees_with(@mapping))
+      or (Mirror.save never called
+        and (old self).mirror.is_complete
+        and (old self).mapping.agrees_with(@mapping))
+  }
 
   // A complete table is left alone unless the block has moved.
   claim if 0 <= block < @block_count() and (old self).mirror.is_complete {

@@ -64,6 +64,9 @@ pub fn Mapping.find(self, block: Size) -> Size {
   @places[block]
 }
 
+// Both have every block in the same place, though one may have discarded more spares.
+pub spec fn Mapping.agrees_with(self, other: Mapping) -> Bool { @places == other.places }
+
 // The physical block that the next call of `move_to_spare` or `discard_spare` uses up.
 pub fn Mapping.next_spare(self) -> Size? {
   if @spares_left() == 0 { none } else { table_block_count + @places.size + @owners.size }
