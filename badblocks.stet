@@ -12,6 +12,7 @@ import ./flash { BlockSize, Flash, PowerCut }
 import ./internal/blocks { seal_size }
 import ./internal/mapping { Mapping, table_block_count }
 import ./internal/mirror { Mirror }
+import ./internal/snapshot { Snapshot }
 
 pub type Problem =
   | no_table  // The chip was never formatted, or has lost both copies of its table.
@@ -74,6 +75,20 @@ pub fn format(spares: Size) -> Volume fails Problem | PowerCut uses flash.Flash 
 // Opens a formatted chip, using the newest sound copy of its table. It only reads.
 pub fn mount() -> Volume fails Problem | PowerCut uses flash.Flash {
   claim Flash.erase never called and Flash.program never called
+  claim every chip: Snapshot {
+    if chip.was_read() and not fails PowerCut(_) {
+      if chip.has_table() {
+        succeeds and result.mirror.has_chosen(result.mapping, chip, table_block_count)
+      } else {
+        fails Problem.no_table
+      }
+    }
+  }
+
+  claim (fails PowerCut) == (Flash.read failed PowerCut or Flash.is_marked_bad failed PowerCut)
+  claim if succeeds {
+    any Flash.geometry() returned geometry { result.block_size() == geometry.block_size - 8 }
+  }
 
   geometry = Flash.geometry()
   var image = new_buffer(geometry.block_size)

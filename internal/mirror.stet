@@ -8,6 +8,7 @@
 import ../flash { BlockCount, BlockSize, Flash, PowerCut, erased_byte }
 import ./blocks { seal_size, table_label }
 import ./mapping { Mapping, table_block_count }
+import ./snapshot { Snapshot }
 
 const retired_at = 8
 const mapping_at = 12
@@ -97,10 +98,45 @@ fn Mirror.write_copy(edit self, block: TableBlock, image: [u8], edit read_back: 
 
 fn bit(block: TableBlock) -> u8 { u8(1) << block }
 
+// Of the chip's first `seen` blocks, it has taken this mapping from a sound copy with the highest
+// number, and it's complete just if another has that number too.
+pub spec fn Mirror.has_chosen(self, found: Mapping, chip: Snapshot, seen: Int) -> Bool {
+  @newest is some(newest)
+    and newest < seen
+    and chip.copy_at(newest) == found
+    and chip.number_at(newest) == @number
+    and chip.at(newest).get(8) == @retired
+    and (every block in 0..seen {
+      if chip.is_sound(block) { chip.number_at(block) <= @number }
+    })
+    and @is_complete == any block in 0..seen {
+      block != newest and chip.is_sound(block) and chip.number_at(block) == @number
+    }
+}
+
 // Returns the sound copy with the highest number, or none if no copy is sound.
 pub fn load(chip_blocks: BlockCount, edit image: [u8]) -> (Mirror, Mapping)? fails PowerCut {
+  claim never uses Flash except [Flash.is_marked_bad, Flash.read]
+  claim every chip: Snapshot {
+    if succeeds and chip.was_read() and chip.contents.size == chip_blocks {
+      match result {
+        some((mirror, found)) => mirror.has_chosen(found, chip, table_block_count)
+        none => not chip.has_table()
+      }
+    }
+  }
+
   var mirror = Mirror.new(), found: Mapping? = none
   for block in 0..min(table_block_count, chip_blocks) {
+    invariant every chip: Snapshot {
+      if chip.was_read() and chip.contents.size == chip_blocks {
+        match found {
+          some(best) => mirror.has_chosen(best, chip, block)
+          none => every seen in 0..block { not chip.is_sound(seen) }
+        }
+      }
+    }
+
     if Flash.is_marked_bad(block) { continue }
     Flash.read(block, edit image)
     if not blocks.is_sealed(image, table_label) { continue }
