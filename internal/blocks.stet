@@ -88,6 +88,20 @@ pub fn write(block: Size, image: [u8], edit read_back: [u8]) -> Bool fails Power
     after Flash.program(_, _) returned _ { Flash.read(block, _) returned _ }
   }
 
+  claim before Flash.erase(target) { target == block and Flash.program never called }
+  claim before Flash.program(target, bytes) {
+    target == block and bytes == image and Flash.erase returned true and Flash.read never called
+  }
+
+  // The chip's answers decide the result, so a good block is never refused.
+  claim every Flash.read(target, seen) returned _ {
+    target == block and succeeds and result == (seen == image)
+  }
+
+  claim if succeeds {
+    Flash.read returned _ or Flash.erase returned false or Flash.program returned false
+  }
+
   if not (Flash.erase(block) and Flash.program(block, image)) { return false }
   Flash.read(block, edit read_back)
   read_back == image

@@ -8,7 +8,7 @@
 import ../flash { BlockCount, BlockSize, Flash, PowerCut, erased_byte }
 import ./blocks { seal_size, table_label }
 import ./mapping { Mapping, table_block_count }
-import ./snapshot { Snapshot }
+import ./snapshot { Snapshot, mapping_in, number_of }
 
 const retired_at = 8
 const mapping_at = 12
@@ -53,10 +53,19 @@ pub fn Mirror.save(edit self, current: Mapping, edit image: [u8], edit read_back
     }
   }
 
+  // All that it writes is copies of this mapping, each attempt's with a number of its own.
+  claim @number >= old @number and has_written_copies(current, old @number, @number)
+
+  // The block that it records as the newest has either been left alone, or has a checked copy.
+  claim @has_kept_a_copy(old @newest)
+
   @is_complete = false
 
   // Retiring a table block changes the table, so both copies are then written again.
   while not @is_complete {
+    invariant @number >= old @number and has_written_copies(current, old @number, @number)
+    invariant @has_kept_a_copy(old @newest)
+
     @number = @number.checked_add(1) else return false
     @encode(current, edit image)
 
@@ -69,7 +78,38 @@ pub fn Mirror.save(edit self, current: Mapping, edit image: [u8], edit read_back
   true
 }
 
+// Each program was of a sound copy of this mapping, in a table block, with a number in this range,
+// and no number was used for two different copies.
+spec fn has_written_copies(current: Mapping, above: Int, highest: Int) -> Bool {
+  (every call in Flash.program.calls {
+    call.args.block < table_block_count
+      and mapping_in(call.args.bytes, current.chip_blocks()) == current
+      and above < number_of(call.args.bytes) <= highest
+  })
+    and every one in Flash.program.calls {
+      every other in Flash.program.calls {
+        if number_of(one.args.bytes) == number_of(other.args.bytes) {
+          one.args.bytes == other.args.bytes
+        }
+      }
+    }
+}
+
+// `earlier` was the newest block when the save began.
+spec fn Mirror.has_kept_a_copy(self, earlier: Int?) -> Bool {
+  match @newest {
+    none => earlier is none and not @is_complete
+    some(newest) => (earlier == newest and not @is_complete and blocks.write(newest) never called)
+      or (Flash.is_marked_bad(newest) returned false
+        and last blocks.write(newest, image, _) returned true
+        and (not @is_complete or number_of(image) == @number))
+  }
+}
+
 fn Mirror.encode(self, current: Mapping, edit image: [u8]) {
+  claim mapping_in(image, current.chip_blocks()) == current
+  claim number_of(image) == @number and image.get(8) == @retired
+
   image.fill(erased_byte)
   image.store_le64(0, @number)
   image[retired_at] = @retired
