@@ -8,11 +8,13 @@
 
 pub module
 
+part durability, proofs/write
+
 import ./flash { BlockSize, Flash, PowerCut }
 import ./internal/blocks { seal_size }
 import ./internal/mapping { Mapping, table_block_count }
 import ./internal/mirror { Mirror }
-import ./internal/snapshot { Snapshot }
+import ./internal/snapshot { Snapshot, is_copy_of, number_of }
 
 pub type Problem =
   | no_table  // The chip was never formatted, or has lost both copies of its table.
@@ -219,19 +221,90 @@ pub fn Volume.write(edit self, block: Int, bytes: [u8]) fails Problem | PowerCut
 
   claim if fails Problem.out_of_spares { @spares_left() == 0 }
 
+  // From the rest, durability.stet proves what the chip then holds.
+  claim never uses Flash except [blocks.write, blocks.erase, Flash.is_marked_bad]
+  claim blocks.erase never called
+  claim if succeeds { 0 <= block < @block_count() }
+  claim @mapping.chip_blocks() == (old self).mapping.chip_blocks()
+  claim @mirror.has_kept_a_copy((old self).mirror)
+  claim every target: Int {
+    if blocks.was_touched(target) {
+      target < table_block_count or (old self).mapping.is_free_for(block, target)
+    }
+  }
+
+  claim every target: Int, image: List<u8> {
+    if Flash.program(target, image) called {
+      target < table_block_count or blocks.holds(image, block, bytes)
+    }
+  }
+
+  claim @has_written_tables(old self, @midway_number())
+
   place = @physical_block(block)
   if bytes.size != @block_size() { fail :wrong_size }
 
   // After an unfinished save, a restart might look for this block somewhere else.
   if not @mirror.is_complete { @save_table() }
 
+  // The data goes first, so that no table ever leads to a spare that doesn't have it yet.
+  @write_data(block, bytes)
+  prove @mirror.has_kept_a_copy((old self).mirror)
+  prove every target in 0..table_block_count, image: List<u8> {
+    if Flash.program(target, image) called {
+      (old self).mirror.number < number_of(image) <= @mirror.number
+        and is_copy_of(image, (old self).mapping)
+    }
+  }
+
+  prove last blocks.write(@mapping.find(block), image, _) returned true
+    and blocks.holds(image, block, bytes)
+  if @mapping.find(block) != place { @save_table() }
+}
+
+// Writes a block where it is, or if that fails, moves it to a spare.
+fn Volume.write_data(edit self, block: Size, bytes: [u8]) {
+  require block < @block_count(), bytes.size == @block_size()
+
+  // It leaves the table alone, and moves no block but this one.
+  claim identical(@mirror, old @mirror)
+  claim every target in 0..table_block_count { blocks.write(target) never called }
+  claim @mapping.chip_blocks() == (old self).mapping.chip_blocks()
+    and @block_count() == (old self).block_count()
+  claim every other in 0..@block_count() {
+    other == block or @mapping.find(other) == (old self).mapping.find(other)
+  }
+
+  claim if fails or @mapping.find(block) == (old self).mapping.find(block) {
+    @mapping.agrees_with((old self).mapping)
+  }
+
+  // It writes nothing but these bytes, in the block's own place or in unused spares.
+  claim before Flash.erase(target) { (old self).mapping.is_free_for(block, target) }
+  claim before Flash.program(target, _) { (old self).mapping.is_free_for(block, target) }
+  claim every target: Int {
+    if blocks.was_touched(target) {
+      target >= table_block_count and (old self).mapping.is_free_for(block, target)
+    }
+  }
+
+  claim every target: Int, image: List<u8> {
+    if Flash.program(target, image) called {
+      target >= table_block_count and blocks.holds(image, block, bytes)
+    }
+  }
+
+  claim @mapping.find(block) >= table_block_count
+  claim if succeeds {
+    last blocks.write(@mapping.find(block), image, _) returned true
+      and blocks.holds(image, block, bytes)
+  }
+
+  claim if fails Problem(problem) { problem is :out_of_spares and @spares_left() == 0 }
+
   @image[..bytes.size].copy_from(bytes)
   blocks.seal(edit @image, u32(block))
-  if blocks.write(place, @image, edit @read_back) { return }
-
-  // The data goes first, so that no table ever leads to a spare that doesn't have it yet.
-  @move(block, :image)
-  @save_table()
+  if not blocks.write(@mapping.find(block), @image, edit @read_back) { @move(block, :image) }
 }
 
 spec fn Volume.holds_other_block(self, place: Int, block: Int) -> Bool {
@@ -243,13 +316,28 @@ type Contents = nothing | image
 
 // Moves a block to the first spare that takes its contents, and discards the spares that don't.
 fn Volume.move(edit self, block: Size, contents: Contents) {
+  claim (old self).has_only_tried_spares()
+
   loop {
+    invariant @mapping.spares_left() <= (old self).mapping.spares_left()
+    invariant (old self).has_only_tried_spares()
+
     spare = @mapping.next_spare() else fail Problem.out_of_spares
     if @try_block(spare, contents) { break }
     @mapping.discard_spare()
   }
 
   @mapping.move_to_spare(block)
+}
+
+// It has touched only this volume's unused spares, and has programmed them only with its image.
+spec fn Volume.has_only_tried_spares(self) -> Bool {
+  (every target: Int {
+    if blocks.was_touched(target) { @mapping.next_spare() is some(first) and target >= first }
+  })
+    and every target: Int, image: List<u8> {
+      if Flash.program(target, image) called { image == @image }
+    }
 }
 
 // Puts the contents in a physical block that isn't in use yet, and returns whether it's good.

@@ -18,14 +18,20 @@ pub const table_label: u32 = 0xbadb_7ab1
 
 // The format above, for claims to compare the code with.
 pub spec fn has_seal(image: [u8], label: Int) -> Bool {
+  opaque
   image.size >= 8
     and image.load_le32(image.size - 8) == label
     and image.load_le32(image.size - 4) == crc.crc32c_of(0, image[..image.size - 4])
 }
 
+pub spec fn has_any_seal(image: [u8]) -> Bool {
+  image.size >= 8 and has_seal(image, image.load_le32(image.size - 8))
+}
+
 // The image is these bytes, and then a seal with this label.
 pub spec fn holds(image: [u8], label: Int, bytes: [u8]) -> Bool {
-  has_seal(image, label) and image[..image.size - 8] == bytes
+  opaque
+  image.size >= 8 and has_seal(image, label) and image[..image.size - 8] == bytes
 }
 
 // A block that's wrong in one byte is never taken for sound, wherever that byte is.
@@ -74,6 +80,11 @@ pub fn is_erased(image: [u8]) -> Bool {
 pub proof fn a_blank_block_has_no_seal(image: [u8], label: u32) {
   require is_blank(image), label <= table_label
   claim not has_seal(image, label)
+}
+
+// The calls so far may have changed this block.
+pub spec fn was_touched(block: Int) -> Bool {
+  Flash.erase(block) called or Flash.program(block) called or write(block) called
 }
 
 // Replaces a block's contents. Returns false if the chip reports a failure, or if the block doesn't

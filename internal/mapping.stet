@@ -31,10 +31,15 @@ pub type Mapping {
   }
 
   // It's in the last spare that it owns, so the owners alone say where every block is.
-  claim every spare, owner in @owners {
+  claim owns_no_later_spare(@places, @owners)
+
+spec fn owns_no_later_spare(places: [u32], owners: [u32]) -> Bool {
+  opaque
+  every spare, owner in owners {
     owner == nobody
-      or (owner < @places.size and @places[owner] >= table_block_count + @places.size + spare)
+      or (owner < places.size and places[owner] >= table_block_count + places.size + spare)
   }
+}
 
 // In any mapping, two logical blocks are in different physical ones, which are on the chip, outside
 // the table's blocks and before any spare that's still to be handed out.
@@ -62,6 +67,15 @@ pub fn Mapping.find(self, block: Size) -> Size {
   require block < @block_count()
 
   @places[block]
+}
+
+pub spec fn Mapping.place_of(self, block: Int) -> Int? {
+  if 0 <= block < @places.size { some(Int(@places[block])) } else { none }
+}
+
+// The physical block is this logical block's own, or a spare that hasn't been handed out.
+pub spec fn Mapping.is_free_for(self, block: Int, place: Int) -> Bool {
+  @place_of(block) == place or place >= table_block_count + @places.size + @owners.size
 }
 
 // Both have every block in the same place, though one may have discarded more spares.

@@ -8,20 +8,20 @@
 import ../flash { BlockCount, BlockSize, Flash, PowerCut, erased_byte }
 import ./blocks { seal_size, table_label }
 import ./mapping { Mapping, table_block_count }
-import ./snapshot { Snapshot, mapping_in, number_of }
+import ./snapshot { Snapshot, is_copy_of, number_of }
 
 const retired_at = 8
 const mapping_at = 12
 
-type TableBlock = Int where 0 <= it < table_block_count
+pub type TableBlock = Int where 0 <= it < table_block_count
 
 pub type Mirror {
   // The highest number that may be on the chip. A write that was reported to fail can still leave a
   // sound copy, so a number is never used for a second attempt.
-  number: u64,
+  pub readonly number: u64,
 
   // The block with the latest copy that's known to be sound. A save never erases it.
-  newest: TableBlock?,
+  pub readonly newest: TableBlock?,
 
   retired: u8,
 
@@ -53,18 +53,33 @@ pub fn Mirror.save(edit self, current: Mapping, edit image: [u8], edit read_back
     }
   }
 
-  // All that it writes is copies of this mapping, each attempt's with a number of its own.
+  // It only touches table blocks.
+  claim before Flash.erase(target) { target < table_block_count }
+  claim before Flash.program(target, _) { target < table_block_count }
+  claim every target: Int {
+    if blocks.write(target) called { target < table_block_count }
+  }
+
+  claim every target: Int {
+    if blocks.was_touched(target) { target < table_block_count }
+  }
+
+  // All that it writes is copies of this mapping, numbered above any that came before.
   claim @number >= old @number and has_written_copies(current, old @number, @number)
 
-  // The block that it records as the newest has either been left alone, or has a checked copy.
-  claim @has_kept_a_copy(old @newest)
+  claim @has_kept_a_copy(old self)
+  claim if @is_complete { @has_checked_newest() and @number > old @number }
 
   @is_complete = false
 
   // Retiring a table block changes the table, so both copies are then written again.
   while not @is_complete {
     invariant @number >= old @number and has_written_copies(current, old @number, @number)
-    invariant @has_kept_a_copy(old @newest)
+    invariant @has_kept_a_copy(old self)
+    invariant if @is_complete { @has_checked_newest() and @number > old @number }
+    invariant every target: Int {
+      if blocks.was_touched(target) { target < table_block_count }
+    }
 
     @number = @number.checked_add(1) else return false
     @encode(current, edit image)
@@ -78,36 +93,39 @@ pub fn Mirror.save(edit self, current: Mapping, edit image: [u8], edit read_back
   true
 }
 
-// Each program was of a sound copy of this mapping, in a table block, with a number in this range,
-// and no number was used for two different copies.
+// Each program was of a sound copy of this mapping, in a table block, with a number in this range.
 spec fn has_written_copies(current: Mapping, above: Int, highest: Int) -> Bool {
-  (every call in Flash.program.calls {
-    call.args.block < table_block_count
-      and mapping_in(call.args.bytes, current.chip_blocks()) == current
-      and above < number_of(call.args.bytes) <= highest
-  })
-    and every one in Flash.program.calls {
-      every other in Flash.program.calls {
-        if number_of(one.args.bytes) == number_of(other.args.bytes) {
-          one.args.bytes == other.args.bytes
-        }
-      }
+  every target: Int, image: List<u8> {
+    if Flash.program(target, image) called {
+      target < table_block_count
+        and is_copy_of(image, current)
+        and above < number_of(image) <= highest
     }
-}
-
-// `earlier` was the newest block when the save began.
-spec fn Mirror.has_kept_a_copy(self, earlier: Int?) -> Bool {
-  match @newest {
-    none => earlier is none and not @is_complete
-    some(newest) => (earlier == newest and not @is_complete and blocks.write(newest) never called)
-      or (Flash.is_marked_bad(newest) returned false
-        and last blocks.write(newest, image, _) returned true
-        and (not @is_complete or number_of(image) == @number))
   }
 }
 
+// The block that it records as the newest has been left alone since `earlier`, or has been given a
+// checked copy. If it's complete, that copy has its highest number.
+pub spec fn Mirror.has_kept_a_copy(self, earlier: Mirror) -> Bool {
+  @has_left_newest_alone(earlier) or @has_checked_newest()
+}
+
+spec fn Mirror.has_left_newest_alone(self, earlier: Mirror) -> Bool {
+  @newest == earlier.newest
+    and (if @newest is some(newest) { not blocks.was_touched(newest) })
+    and if @is_complete { earlier.is_complete and @number == earlier.number }
+}
+
+pub spec fn Mirror.has_checked_newest(self) -> Bool {
+  @newest is some(newest)
+    and Flash.is_marked_bad(newest) returned false
+    and last blocks.write(newest, image, _) returned true
+    and Flash.program(newest, image) called
+    and if @is_complete { number_of(image) == @number }
+}
+
 fn Mirror.encode(self, current: Mapping, edit image: [u8]) {
-  claim mapping_in(image, current.chip_blocks()) == current
+  claim is_copy_of(image, current)
   claim number_of(image) == @number and image.get(8) == @retired
 
   image.fill(erased_byte)
@@ -192,4 +210,30 @@ pub fn load(chip_blocks: BlockCount, edit image: [u8]) -> (Mirror, Mapping)? fai
   }
 
   (mirror, try found)
+}
+
+// What it has recorded is true of the chip: no copy is numbered higher than it knows, the newest
+// block is sound, and if it's complete, that block has the highest number and agrees with
+// `current`.
+pub spec fn Mirror.is_in_step(self, chip: Snapshot, current: Mapping) -> Bool {
+  @newest is some(newest)
+    and chip.is_formatted()
+    and chip.contents.size == current.chip_blocks()
+    and (every block in 0..table_block_count {
+      if chip.is_sound(block) { chip.number_at(block) <= @number }
+    })
+    and chip.copy_at(newest) is some(saved)
+    and if @is_complete {
+      chip.number_at(newest) == @number and saved.agrees_with(current)
+    }
+}
+
+// Every table that a restart may find has the block in this place. Since a later save may erase
+// any copy but the one that's recorded as newest, that's each sound copy that isn't older.
+pub spec fn Mirror.leads_to(self, chip: Snapshot, block: Int, place: Int) -> Bool {
+  @newest is some(newest) and every at in 0..table_block_count {
+    if chip.copy_at(at) is some(saved) and chip.number_at(at) >= chip.number_at(newest) {
+      saved.place_of(block) == place
+    }
+  }
 }

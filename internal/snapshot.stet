@@ -12,21 +12,51 @@ pub spec fn Snapshot.at(self, block: Int) -> [u8] { @contents.get(block) else []
 // Every answer that the chip has given agrees with this snapshot. That can only be expected of a
 // call that doesn't erase or program.
 pub spec fn Snapshot.was_read(self) -> Bool {
-  @has_its_marks() and every Flash.read(block, image) returned _ { image == @at(block) }
+  @was_described() and every Flash.read(block, image) returned _ { image == @at(block) }
 }
 
-spec fn Snapshot.has_its_marks(self) -> Bool {
+// What's assumed of the chip: the erases and programs so far, even if they went wrong or were cut
+// short, may have turned this snapshot into that one.
+pub spec fn Snapshot.may_become(self, later: Snapshot) -> Bool {
+  @was_described()
+    and later.marked == @marked
+    and later.contents.size == @contents.size
+    and every block in 0..@contents.size { may_leave(block, @at(block), later.at(block)) }
+}
+
+spec fn may_leave(block: Int, earlier: [u8], later: [u8]) -> Bool {
+  // A block changes only if it's erased or programmed,
+  (later == earlier or Flash.erase(block) called or Flash.program(block) called)
+    // it holds what was read back from it,
+    and (if last blocks.write(block, image, _) returned true and blocks.erase(block) never called {
+      later == image
+    })
+    // and damage doesn't get past a checksum.
+    and (later == earlier or not blocks.has_any_seal(later) or Flash.program(block, later) called)
+}
+
+// What the chip has said of its marks and its size agrees with this snapshot.
+spec fn Snapshot.was_described(self) -> Bool {
   (every Flash.is_marked_bad(block) returned is_marked { is_marked == @marked.has(block) })
     and every Flash.geometry() returned geometry { geometry.block_count == @contents.size }
 }
 
-// These two restate the format of a copy of the table, which mirror.stet describes.
-pub spec fn number_of(image: [u8]) -> Int { image.le64(0) else 0 }
+// These three restate the format of a copy of the table, which mirror.stet describes.
+pub spec fn number_of(image: [u8]) -> Int {
+  opaque
+  image.le64(0) else 0
+}
 
 pub spec fn mapping_in(image: [u8], chip_blocks: Int) -> Mapping? {
+  opaque
   if image.size < 20 or not 0 <= chip_blocks <= 1 << 31 { return none }
   if not blocks.has_seal(image, table_label) { return none }
   mapping.decode(image[12..image.size - 8], chip_blocks)
+}
+
+pub spec fn is_copy_of(image: [u8], saved: Mapping) -> Bool {
+  opaque
+  mapping_in(image, saved.chip_blocks()) == saved
 }
 
 // The mapping in this block, if it's a table block with a sound copy.
@@ -47,5 +77,27 @@ pub spec fn Snapshot.has_table(self) -> Bool {
 pub spec fn Snapshot.is_newest(self, block: Int) -> Bool {
   @is_sound(block) and every other in 0..table_block_count {
     if @is_sound(other) { @number_at(other) <= @number_at(block) }
+  }
+}
+
+// It has a table, and copies with the same number have the same mapping.
+pub spec fn Snapshot.is_formatted(self) -> Bool {
+  @has_table() and every a in 0..table_block_count {
+    every b in 0..table_block_count {
+      if @is_sound(a) and @is_sound(b) and @number_at(a) == @number_at(b) {
+        @copy_at(a) == @copy_at(b)
+      }
+    }
+  }
+}
+
+// Each of the newest copies leads to these bytes, sealed as this logical block's.
+pub spec fn Snapshot.stores(self, block: Int, bytes: [u8]) -> Bool {
+  @is_formatted() and every at in 0..table_block_count {
+    if @is_newest(at) {
+      @copy_at(at) is some(saved)
+        and saved.place_of(block) is some(place)
+        and blocks.holds(@at(place), block, bytes)
+    }
   }
 }

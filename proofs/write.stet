@@ -1,0 +1,140 @@
+// The steps from the calls that a write makes to what durability.stet claims of the chip.
+
+part of badblocks
+
+// A write saves the table at most twice: the old mapping before its data, and the new one after.
+// This is the highest number that the first of those used.
+spec fn Volume.midway_number(self) -> Int {
+  if last Volume.write_data(midway, _, _) returned _ {
+    midway.mirror.number
+  } else {
+    @mirror.number
+  }
+}
+
+// Since `was`, it has only programmed table blocks with copies that this allows.
+spec fn Volume.has_written_tables(self, was: Volume, midway: Int) -> Bool {
+  @has_numbers_in_order(was, midway) and every target in 0..table_block_count, image: List<u8> {
+    if Flash.program(target, image) called { @may_write_table(was, midway, image) }
+  }
+}
+
+spec fn Volume.has_numbers_in_order(self, was: Volume, midway: Int) -> Bool {
+  was.mirror.number <= midway <= @mirror.number
+    and if @mirror.is_complete and midway == @mirror.number { was.mapping.agrees_with(@mapping) }
+}
+
+spec fn Volume.may_write_table(self, was: Volume, midway: Int, image: [u8]) -> Bool {
+  was.mirror.number < number_of(image) <= @mirror.number
+    and if number_of(image) <= midway {
+      is_copy_of(image, was.mapping)
+    } else {
+      is_copy_of(image, @mapping)
+    }
+}
+
+// The same, and that it has kept a newest copy, in terms of the chip and not of calls.
+spec fn Volume.has_changed_tables(
+  self,
+  was: Volume,
+  earlier: Snapshot,
+  later: Snapshot,
+  midway: Int,
+) -> Bool {
+  later.marked == earlier.marked
+    and later.contents.size == earlier.contents.size
+    and @mapping.chip_blocks() == was.mapping.chip_blocks()
+    and @has_numbers_in_order(was, midway)
+    and (every at in 0..table_block_count {
+      if later.is_sound(at) {
+        later.at(at) == earlier.at(at) or @may_write_table(was, midway, later.at(at))
+      }
+    })
+    and @mirror.newest is some(newest)
+    and ((@has_same_newest(was) and later.at(newest) == earlier.at(newest))
+      or (not later.marked.has(newest)
+        and @may_write_table(was, midway, later.at(newest))
+        and if @mirror.is_complete { later.number_at(newest) == @mirror.number }))
+}
+
+spec fn Volume.has_same_newest(self, was: Volume) -> Bool {
+  @mirror.newest == was.mirror.newest
+    and if @mirror.is_complete {
+      was.mirror.is_complete and @mirror.number == was.mirror.number
+    }
+}
+
+fn write_between(edit volume: Volume, block: Int, bytes: [u8], earlier: Snapshot, later: Snapshot)
+    fails Problem | PowerCut uses flash.Flash {
+  claim if (old volume).is_in_step(earlier) and earlier.may_become(later) {
+    volume.has_changed_tables(old volume, earlier, later, volume.midway_number())
+  } by {
+    prove every at in 0..table_block_count {
+      if later.is_sound(at) {
+        later.at(at) == earlier.at(at) or Flash.program(at, later.at(at)) called
+      }
+    }
+
+    prove every at in 0..table_block_count {
+      if Flash.program(at, later.at(at)) called {
+        volume.may_write_table(old volume, volume.midway_number(), later.at(at))
+      }
+    }
+
+    prove if volume.mirror.has_checked_newest() and volume.mirror.newest is some(at) {
+      Flash.program(at, later.at(at)) called and not later.marked.has(at)
+    }
+  }
+
+  claim every other: Int {
+    if (old volume).is_in_step(earlier)
+        and earlier.may_become(later)
+        and other != block
+        and (old volume).mapping.place_of(other) is some(place) {
+      volume.mapping.place_of(other) == place and later.at(place) == earlier.at(place)
+    }
+  } by {
+    if other != block and (old volume).mapping.place_of(other) is some(place) {
+      prove table_block_count <= place < (old volume).mapping.chip_blocks()
+      prove not (old volume).mapping.is_free_for(block, place)
+      prove not blocks.was_touched(place)
+    }
+  }
+
+  claim if succeeds and (old volume).is_in_step(earlier) and earlier.may_become(later) {
+    volume.mirror.is_complete
+      and volume.mapping.place_of(block) is some(place)
+      and blocks.holds(later.at(place), block, bytes)
+  }
+
+  volume.write(block, bytes)
+}
+
+proof fn stays_in_step(
+  was: Volume,
+  volume: Volume,
+  earlier: Snapshot,
+  later: Snapshot,
+  midway: Int,
+) {
+  require was.is_in_step(earlier), volume.has_changed_tables(was, earlier, later, midway)
+  claim volume.is_in_step(later)
+}
+
+proof fn keeps_other_block(
+  was: Volume,
+  volume: Volume,
+  earlier: Snapshot,
+  later: Snapshot,
+  midway: Int,
+  other: Int,
+  kept: [u8],
+) {
+  require was.keeps(earlier, other, kept), volume.has_changed_tables(was, earlier, later, midway)
+  require was.mapping.place_of(other) is some(place)
+    and volume.mapping.place_of(other) == place
+    and later.at(place) == earlier.at(place)
+  claim volume.keeps(later, other, kept)
+
+  stays_in_step(was, volume, earlier, later, midway)
+}
