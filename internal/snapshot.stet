@@ -12,13 +12,15 @@ pub spec fn Snapshot.at(self, block: Int) -> [u8] { @contents.get(block) else []
 // Every answer that the chip has given agrees with this snapshot. That can only be expected of a
 // call that doesn't erase or program.
 pub spec fn Snapshot.was_read(self) -> Bool {
-  @was_described() and every Flash.read(block, image) returned _ { image == @at(block) }
+  @has_its_size()
+    and @has_its_marks()
+    and every Flash.read(block, image) returned _ { image == @at(block) }
 }
 
 // What's assumed of the chip: the erases and programs so far, even if they went wrong or were cut
 // short, may have turned this snapshot into that one.
 pub spec fn Snapshot.may_become(self, later: Snapshot) -> Bool {
-  @was_described()
+  @has_its_marks()
     and later.marked == @marked
     and later.contents.size == @contents.size
     and every block in 0..@contents.size { may_leave(block, @at(block), later.at(block)) }
@@ -35,10 +37,12 @@ spec fn may_leave(block: Int, earlier: [u8], later: [u8]) -> Bool {
     and (later == earlier or not blocks.has_any_seal(later) or Flash.program(block, later) called)
 }
 
-// What the chip has said of its marks and its size agrees with this snapshot.
-spec fn Snapshot.was_described(self) -> Bool {
-  (every Flash.is_marked_bad(block) returned is_marked { is_marked == @marked.has(block) })
-    and every Flash.geometry() returned geometry { geometry.block_count == @contents.size }
+spec fn Snapshot.has_its_marks(self) -> Bool {
+  every Flash.is_marked_bad(block) returned is_marked { is_marked == @marked.has(block) }
+}
+
+pub spec fn Snapshot.has_its_size(self) -> Bool {
+  every Flash.geometry() returned geometry { geometry.block_count == @contents.size }
 }
 
 // These three restate the format of a copy of the table, which mirror.stet describes.
