@@ -57,6 +57,30 @@ pub unique type Volume {
 // arrived bad take theirs at once. If the power is cut, `mount` finds either the empty volume or no
 // table.
 pub fn format(spares: Size) -> Volume fails Problem | PowerCut uses flash.Flash {
+  // It changes nothing unless it has looked for a table and found none.
+  claim before Flash.erase(_) { mirror.load returned none }
+  claim before Flash.program(_, _) { mirror.load returned none }
+
+  // From the rest, durability.stet proves what the chip then holds.
+  claim never uses Flash except [
+    blocks.write,
+    blocks.erase,
+    Flash.is_marked_bad,
+    Flash.geometry,
+    Flash.read,
+  ]
+  claim every target in 0..table_block_count { blocks.erase(target) never called }
+  claim if succeeds {
+    result.mirror.is_complete
+      and result.mirror.has_checked_newest()
+      and mirror.has_written_copies(result.mapping, 0, result.mirror.number)
+      and any Flash.geometry() returned geometry {
+        result.mapping.chip_blocks() == geometry.block_count
+          and result.block_count() == geometry.block_count - 8 - spares
+          and result.block_size() == geometry.block_size - 8
+      }
+  }
+
   geometry = Flash.geometry()
   block_count = geometry.block_count - table_block_count - spares
   if block_count < 1 or spares > mirror.most_spares(geometry.block_size) { fail :pool_too_large }
@@ -67,6 +91,11 @@ pub fn format(spares: Size) -> Volume fails Problem | PowerCut uses flash.Flash 
 
   var volume = Volume.of(Mapping.new(block_count, spares), Mirror.new(), image)
   for block in 0..block_count {
+    invariant volume.mirror.number == 0 and volume.image.size == geometry.block_size
+    invariant volume.block_count() == block_count and volume.mapping.spare_count == spares
+    invariant Flash.program never called
+    invariant every target in 0..table_block_count { blocks.erase(target) never called }
+
     if not volume.try_block(volume.mapping.find(block), :nothing) { volume.move(block, :nothing) }
   }
 
@@ -317,6 +346,8 @@ type Contents = nothing | image
 // Moves a block to the first spare that takes its contents, and discards the spares that don't.
 fn Volume.move(edit self, block: Size, contents: Contents) {
   claim (old self).has_only_tried_spares()
+  claim if contents is :nothing { Flash.program never called }
+  claim every target in 0..table_block_count { blocks.erase(target) never called }
 
   loop {
     invariant @mapping.spares_left() <= (old self).mapping.spares_left()

@@ -51,6 +51,15 @@ Bench is Probe {
 }
 
 // These claims are tried only on the calls below, since an Rng can't be generated.
+fn format_at_random(earlier: Snapshot, edit rng: random.Rng) -> (Volume, Snapshot) {
+  tested claim succeeds
+    and not earlier.has_table()
+    and earlier.has_its_size()
+    and earlier.may_become(result.1)
+
+  (format(3 + rng.below(3)), Probe.look())
+}
+
 fn write_at_random(edit volume: Volume, earlier: Snapshot, edit rng: random.Rng) -> Snapshot {
   tested claim succeeds and earlier.may_become(result) and volume.is_in_step(result)
   tested claim every Volume.write(_, block, bytes) returned _ {
@@ -75,7 +84,7 @@ test "the simulated chip does what the proofs assume" (seed: u32) {
     for block in 0..rng.below(7) { Flash.chip.mark_bad(block) }
     Flash.chip.mark_bad(8 + rng.below(8))
 
-    var volume = format(5), chip = Probe.look()
+    var (volume, chip) = format_at_random(Probe.look(), edit rng)
     for _ in 0..20 {
       if rng.below(2) == 0 {
         Flash.chip.set_defect(rng.below(block_count), rng.choice(Defect.all))

@@ -17,6 +17,34 @@ spec fn Volume.keeps(self, chip: Snapshot, block: Int, bytes: [u8]) -> Bool {
     and @mirror.leads_to(chip, block, place)
 }
 
+internal fn a_format_leaves_a_table(spares: Size, earlier: Snapshot, later: Snapshot) -> Volume
+    fails Problem | PowerCut uses flash.Flash {
+  claim if succeeds
+      and not earlier.has_table()
+      and earlier.has_its_size()
+      and earlier.may_become(later) {
+    result.is_in_step(later)
+  } by {
+    prove every at in 0..table_block_count {
+      if later.is_sound(at) {
+        not earlier.is_sound(at) and Flash.program(at, later.at(at)) called
+      }
+    }
+
+    prove every at in 0..table_block_count {
+      if later.is_sound(at) {
+        later.copy_at(at) == result.mapping and later.number_at(at) <= result.mirror.number
+      }
+    }
+
+    prove result.mirror.newest is some(at)
+      and Flash.program(at, later.at(at)) called
+      and later.is_sound(at)
+  }
+
+  format(spares)
+}
+
 internal fn a_write_keeps_data(
   edit volume: Volume,
   block: Int,

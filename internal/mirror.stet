@@ -94,7 +94,7 @@ pub fn Mirror.save(edit self, current: Mapping, edit image: [u8], edit read_back
 }
 
 // Each program was of a sound copy of this mapping, in a table block, with a number in this range.
-spec fn has_written_copies(current: Mapping, above: Int, highest: Int) -> Bool {
+pub spec fn has_written_copies(current: Mapping, above: Int, highest: Int) -> Bool {
   every target: Int, image: List<u8> {
     if Flash.program(target, image) called {
       target < table_block_count
