@@ -269,6 +269,9 @@ pub fn Volume.write(edit self, block: Int, bytes: [u8]) fails Problem | PowerCut
   }
 
   claim @has_written_tables(old self, @midway_number())
+  claim if @mapping.place_of(block) is some(moved) and (old self).mapping.place_of(block) != moved {
+    last blocks.write(moved, image, _) returned true and blocks.holds(image, block, bytes)
+  }
 
   place = @physical_block(block)
   if bytes.size != @block_size() { fail :wrong_size }

@@ -14,7 +14,16 @@ spec fn Volume.keeps(self, chip: Snapshot, block: Int, bytes: [u8]) -> Bool {
   @is_in_step(chip)
     and @mapping.place_of(block) is some(place)
     and blocks.holds(chip.at(place), block, bytes)
-    and @mirror.leads_to(chip, block, place)
+    and every at in 0..table_block_count {
+      if @mirror.candidate_at(chip, at) is some(saved) { saved.place_of(block) == place }
+    }
+}
+
+// Reading this block could return these bytes, now or after a restart.
+spec fn Volume.may_return(self, chip: Snapshot, block: Int, bytes: [u8]) -> Bool {
+  chip.leads_to(@mapping, block, bytes) or any at in 0..table_block_count {
+    @mirror.candidate_at(chip, at) is some(saved) and chip.leads_to(saved, block, bytes)
+  }
 }
 
 internal fn a_format_leaves_a_table(spares: Size, earlier: Snapshot, later: Snapshot) -> Volume
@@ -73,12 +82,36 @@ internal fn a_write_keeps_data(
     keeps_other_block(old volume, volume, earlier, later, volume.midway_number(), other, kept)
   }
 
+  // However it ends, the only new thing that a block may return is these bytes, from this block.
+  claim every other: Int, found: List<u8> {
+    if (old volume).is_in_step(earlier)
+        and earlier.may_become(later)
+        and volume.may_return(later, other, found) {
+      (old volume).may_return(earlier, other, found) or (other == block and found == bytes)
+    }
+  } by {
+    adds_no_garbage(
+      old volume,
+      volume,
+      earlier,
+      later,
+      volume.midway_number(),
+      block,
+      bytes,
+      other,
+      found,
+    )
+  }
+
   write_between(edit volume, block, bytes, earlier, later)
 }
 
 internal proof fn what_is_kept_is_stored(volume: Volume, chip: Snapshot, block: Int, bytes: [u8]) {
   claim if volume.is_in_step(chip) { chip.is_formatted() }
   claim if volume.keeps(chip, block, bytes) { chip.stores(block, bytes) }
+  claim every found: List<u8> {
+    if volume.keeps(chip, block, bytes) and volume.may_return(chip, block, found) { found == bytes }
+  }
 }
 
 internal fn a_restart_keeps_data(chip: Snapshot) -> Volume fails Problem | PowerCut
@@ -93,6 +126,16 @@ internal fn a_restart_keeps_data(chip: Snapshot) -> Volume fails Problem | Power
     }
   }
 
+  // It brings back nothing that the volume before it couldn't have returned.
+  claim every previous: Volume, block: Int, bytes: List<u8> {
+    if succeeds
+        and previous.is_in_step(chip)
+        and chip.was_read()
+        and result.may_return(chip, block, bytes) {
+      previous.may_return(chip, block, bytes)
+    }
+  }
+
   mount()
 }
 
@@ -103,6 +146,8 @@ internal fn a_read_returns_what_is_kept(volume: Volume, block: Int, chip: Snapsh
       fails PowerCut(_) or (succeeds and result == kept)
     }
   }
+
+  claim if succeeds and chip.was_read() { volume.may_return(chip, block, result) }
 
   volume.read(block)
 }

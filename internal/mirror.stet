@@ -228,12 +228,12 @@ pub spec fn Mirror.is_in_step(self, chip: Snapshot, current: Mapping) -> Bool {
     }
 }
 
-// Every table that a restart may find has the block in this place. Since a later save may erase
-// any copy but the one that's recorded as newest, that's each sound copy that isn't older.
-pub spec fn Mirror.leads_to(self, chip: Snapshot, block: Int, place: Int) -> Bool {
-  @newest is some(newest) and every at in 0..table_block_count {
-    if chip.copy_at(at) is some(saved) and chip.number_at(at) >= chip.number_at(newest) {
-      saved.place_of(block) == place
-    }
+// The mapping in this block, if some restart could take it. Since a later save may erase any copy
+// but the one that's recorded as newest, that's so of each sound copy that isn't older.
+pub spec fn Mirror.candidate_at(self, chip: Snapshot, at: Int) -> Mapping? {
+  if @newest is some(newest) and chip.number_at(at) >= chip.number_at(newest) {
+    chip.copy_at(at)
+  } else {
+    none
   }
 }

@@ -95,13 +95,16 @@ pub spec fn Snapshot.is_formatted(self) -> Bool {
   }
 }
 
-// Each of the newest copies leads to these bytes, sealed as this logical block's.
+// Where this mapping puts a logical block, the chip has these bytes, sealed as that block's.
+pub spec fn Snapshot.leads_to(self, by_way_of: Mapping, block: Int, bytes: [u8]) -> Bool {
+  by_way_of.place_of(block) is some(place) and blocks.holds(@at(place), block, bytes)
+}
+
+// Each of the newest copies leads to these bytes.
 pub spec fn Snapshot.stores(self, block: Int, bytes: [u8]) -> Bool {
   @is_formatted() and every at in 0..table_block_count {
     if @is_newest(at) {
-      @copy_at(at) is some(saved)
-        and saved.place_of(block) is some(place)
-        and blocks.holds(@at(place), block, bytes)
+      @copy_at(at) is some(saved) and @leads_to(saved, block, bytes)
     }
   }
 }

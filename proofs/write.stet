@@ -64,6 +64,26 @@ spec fn Volume.has_same_newest(self, was: Volume) -> Bool {
     }
 }
 
+// Each data block is as it was, has no seal or has these bytes, and a block moves only to those.
+spec fn Volume.has_changed_data(
+  self,
+  was: Volume,
+  earlier: Snapshot,
+  later: Snapshot,
+  block: Int,
+  bytes: [u8],
+) -> Bool {
+  (every place in table_block_count..later.contents.size {
+    later.at(place) == earlier.at(place)
+      or not blocks.has_any_seal(later.at(place))
+      or blocks.holds(later.at(place), block, bytes)
+  })
+    and every other: Int {
+      @mapping.place_of(other) == was.mapping.place_of(other)
+        or (other == block and later.leads_to(@mapping, block, bytes))
+    }
+}
+
 fn write_between(edit volume: Volume, block: Int, bytes: [u8], earlier: Snapshot, later: Snapshot)
     fails Problem | PowerCut uses flash.Flash {
   claim if (old volume).is_in_step(earlier) and earlier.may_become(later) {
@@ -107,6 +127,16 @@ fn write_between(edit volume: Volume, block: Int, bytes: [u8], earlier: Snapshot
       and blocks.holds(later.at(place), block, bytes)
   }
 
+  claim if (old volume).is_in_step(earlier) and earlier.may_become(later) {
+    volume.has_changed_data(old volume, earlier, later, block, bytes)
+  } by {
+    prove every place in table_block_count..later.contents.size {
+      later.at(place) == earlier.at(place)
+        or not blocks.has_any_seal(later.at(place))
+        or Flash.program(place, later.at(place)) called
+    }
+  }
+
   volume.write(block, bytes)
 }
 
@@ -137,4 +167,40 @@ proof fn keeps_other_block(
   claim volume.keeps(later, other, kept)
 
   stays_in_step(was, volume, earlier, later, midway)
+}
+
+proof fn adds_no_garbage(
+  was: Volume,
+  volume: Volume,
+  earlier: Snapshot,
+  later: Snapshot,
+  midway: Int,
+  block: Int,
+  bytes: [u8],
+  other: Int,
+  found: [u8],
+) {
+  require was.is_in_step(earlier), volume.has_changed_tables(was, earlier, later, midway)
+  require volume.has_changed_data(was, earlier, later, block, bytes)
+  require volume.may_return(later, other, found), not (other == block and found == bytes)
+  claim was.may_return(earlier, other, found)
+
+  prove every saved: Mapping {
+    if saved.chip_blocks() == later.contents.size and later.leads_to(saved, other, found) {
+      earlier.leads_to(saved, other, found)
+    }
+  }
+
+  prove if later.leads_to(volume.mapping, other, found) {
+    earlier.leads_to(was.mapping, other, found)
+  }
+
+  prove every at in 0..table_block_count {
+    if volume.mirror.candidate_at(later, at) is some(saved) {
+      saved.chip_blocks() == later.contents.size
+        and (saved == was.mapping
+          or saved == volume.mapping
+          or was.mirror.candidate_at(earlier, at) == saved)
+    }
+  }
 }
