@@ -14,7 +14,7 @@ import ./flash { BlockSize, Flash, PowerCut }
 import ./internal/blocks { seal_size }
 import ./internal/mapping { Mapping, table_block_count }
 import ./internal/mirror { Mirror }
-import ./internal/snapshot { Snapshot, is_copy_of, number_of }
+import ./internal/snapshot { Snapshot, is_copy_of, may_leave, number_of }
 
 pub type Problem =
   | no_table  // The chip was never formatted, or has lost both copies of its table.
@@ -248,7 +248,20 @@ pub fn Volume.write(edit self, block: Int, bytes: [u8]) fails Problem | PowerCut
     Mirror.save never called or @mapping.find(block) != (old self).mapping.find(block)
   }
 
-  claim if fails Problem.out_of_spares { @spares_left() == 0 }
+  // It fails only for a cause, and says which.
+  claim if fails PowerCut(_) {
+    blocks.write failed PowerCut or Flash.is_marked_bad failed PowerCut
+  }
+
+  claim if fails Problem(problem) {
+    match problem {
+      :no_such_block => not 0 <= block < @block_count()
+      :wrong_size => bytes.size != @block_size()
+      :out_of_spares => @spares_left() == 0 and blocks.write returned false
+      :table_not_saved => @mirror.is_worn_out()
+      else => false
+    }
+  }
 
   // From the rest, durability.stet proves what the chip then holds.
   claim never uses Flash except [blocks.write, blocks.erase, Flash.is_marked_bad]
@@ -300,7 +313,7 @@ fn Volume.write_data(edit self, block: Size, bytes: [u8]) {
 
   // It leaves the table alone, and moves no block but this one.
   claim identical(@mirror, old @mirror)
-  claim every target in 0..table_block_count { blocks.write(target) never called }
+  claim if @mirror.newest is some(newest) { not blocks.was_touched(newest) }
   claim @mapping.chip_blocks() == (old self).mapping.chip_blocks()
     and @block_count() == (old self).block_count()
   claim every other in 0..@block_count() {
@@ -332,7 +345,15 @@ fn Volume.write_data(edit self, block: Size, bytes: [u8]) {
       and blocks.holds(image, block, bytes)
   }
 
-  claim if fails Problem(problem) { problem is :out_of_spares and @spares_left() == 0 }
+  // It uses spares only if the block's own place has failed.
+  claim before Volume.move(_, _, _) { blocks.write((old self).mapping.find(block)) returned false }
+  claim if fails PowerCut(_) {
+    blocks.write failed PowerCut or Flash.is_marked_bad failed PowerCut
+  }
+
+  claim if fails Problem(problem) {
+    problem is :out_of_spares and @spares_left() == 0 and blocks.write returned false
+  }
 
   @image[..bytes.size].copy_from(bytes)
   blocks.seal(edit @image, u32(block))
@@ -348,11 +369,14 @@ type Contents = nothing | image
 
 // Moves a block to the first spare that takes its contents, and discards the spares that don't.
 fn Volume.move(edit self, block: Size, contents: Contents) {
+  claim terminates
+  claim before Mapping.discard_spare(_) { last Volume.try_block(_, _, _) returned false }
   claim (old self).has_only_tried_spares()
   claim if contents is :nothing { Flash.program never called }
   claim every target in 0..table_block_count { blocks.erase(target) never called }
 
   loop {
+    decreases @mapping.spares_left()
     invariant @mapping.spares_left() <= (old self).mapping.spares_left()
     invariant (old self).has_only_tried_spares()
 

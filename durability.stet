@@ -21,6 +21,7 @@ spec fn Volume.keeps(self, chip: Snapshot, block: Int, bytes: [u8]) -> Bool {
 
 // Reading this block could return these bytes, now or after a restart.
 spec fn Volume.may_return(self, chip: Snapshot, block: Int, bytes: [u8]) -> Bool {
+  opaque
   chip.leads_to(@mapping, block, bytes) or any at in 0..table_block_count {
     @mirror.candidate_at(chip, at) is some(saved) and chip.leads_to(saved, block, bytes)
   }

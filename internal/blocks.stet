@@ -99,6 +99,10 @@ pub fn write(block: Size, image: [u8], edit read_back: [u8]) -> Bool fails Power
     after Flash.program(_, _) returned _ { Flash.read(block, _) returned _ }
   }
 
+  claim if fails {
+    Flash.erase failed PowerCut or Flash.program failed PowerCut or Flash.read failed PowerCut
+  }
+
   claim before Flash.erase(target) { target == block and Flash.program never called }
   claim before Flash.program(target, bytes) {
     target == block and bytes == image and Flash.erase returned true and Flash.read never called

@@ -41,12 +41,21 @@ pub fn most_spares(block_size: BlockSize) -> Int {
 
 pub fn Mirror.blocks_left(self) -> Int { table_block_count - @retired.count_ones() }
 
+// Fewer than two table blocks are left, or no numbers are.
+pub spec fn Mirror.is_worn_out(self) -> Bool { @blocks_left() < 2 or @number == u64.max_value() }
+
 // Writes two copies, one after the other, and returns false if it runs out of table blocks. Until
 // it returns true, a restart may find either this mapping or an earlier one.
 pub fn Mirror.save(edit self, current: Mapping, edit image: [u8], edit read_back: [u8]) -> Bool
     fails PowerCut {
   claim never uses Flash except [Mirror.write_copy]
   claim @is_complete == (succeeds and result)
+  claim if succeeds and not result { @is_worn_out() }
+  claim if fails {
+    blocks.write failed PowerCut or Flash.is_marked_bad failed PowerCut
+  }
+
+  claim terminates
   claim if @is_complete {
     any blocks.write(first, one, _) returned true {
       any blocks.write(second, other, _) returned true { first != second and one == other }
@@ -74,6 +83,7 @@ pub fn Mirror.save(edit self, current: Mapping, edit image: [u8], edit read_back
 
   // Retiring a table block changes the table, so both copies are then written again.
   while not @is_complete {
+    decreases u64.max_value() - @number
     invariant @number >= old @number and has_written_copies(current, old @number, @number)
     invariant @has_kept_a_copy(old self)
     invariant if @is_complete { @has_checked_newest() and @number > old @number }
@@ -136,6 +146,8 @@ fn Mirror.encode(self, current: Mapping, edit image: [u8]) {
 }
 
 fn Mirror.next_block(self) -> TableBlock? {
+  claim if result is none { @blocks_left() < 2 }
+
   for block in 0..table_block_count {
     if @newest != block and (@retired & bit(block)) == 0 { return block }
   }
@@ -148,6 +160,13 @@ fn Mirror.write_copy(edit self, block: TableBlock, image: [u8], edit read_back: 
   proved require @newest != block
   claim before Flash.erase(target) { target == block }
   claim @newest == if succeeds and result { some(block) } else { old @newest }
+  claim if succeeds { result == (blocks.write(block) returned true) }
+  claim if succeeds and not result {
+    Flash.is_marked_bad(block) returned true or blocks.write(block) returned false
+  }
+
+  claim @retired
+    == if succeeds and not result { old @retired | (u8(1) << block) } else { old @retired }
 
   is_written = not Flash.is_marked_bad(block) and blocks.write(block, image, edit read_back)
   if is_written { @newest = block } else { @retired |= bit(block) }

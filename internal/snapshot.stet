@@ -26,7 +26,7 @@ pub spec fn Snapshot.may_become(self, later: Snapshot) -> Bool {
     and every block in 0..@contents.size { may_leave(block, @at(block), later.at(block)) }
 }
 
-spec fn may_leave(block: Int, earlier: [u8], later: [u8]) -> Bool {
+pub spec fn may_leave(block: Int, earlier: [u8], later: [u8]) -> Bool {
   // A block changes only if it's erased or programmed,
   (later == earlier or Flash.erase(block) called or Flash.program(block) called)
     // it holds what was read back from it,

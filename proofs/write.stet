@@ -41,6 +41,7 @@ spec fn Volume.has_changed_tables(
   later: Snapshot,
   midway: Int,
 ) -> Bool {
+  opaque
   later.marked == earlier.marked
     and later.contents.size == earlier.contents.size
     and @mapping.chip_blocks() == was.mapping.chip_blocks()
@@ -73,6 +74,7 @@ spec fn Volume.has_changed_data(
   block: Int,
   bytes: [u8],
 ) -> Bool {
+  opaque
   (every place in table_block_count..later.contents.size {
     later.at(place) == earlier.at(place)
       or not blocks.has_any_seal(later.at(place))
@@ -84,10 +86,20 @@ spec fn Volume.has_changed_data(
     }
 }
 
+// The snapshots are of this volume's chip, before and after the calls so far.
+spec fn Volume.is_between(self, earlier: Snapshot, later: Snapshot) -> Bool {
+  @mirror.newest is not none
+    and earlier.contents.size == @mapping.chip_blocks()
+    and earlier.may_become(later)
+}
+
+// Restates Volume.write's claims about its calls as claims about the chip.
 fn write_between(edit volume: Volume, block: Int, bytes: [u8], earlier: Snapshot, later: Snapshot)
     fails Problem | PowerCut uses flash.Flash {
-  claim if (old volume).is_in_step(earlier) and earlier.may_become(later) {
-    volume.has_changed_tables(old volume, earlier, later, volume.midway_number())
+  spec was = old volume
+
+  claim if was.is_between(earlier, later) {
+    volume.has_changed_tables(was, earlier, later, volume.midway_number())
   } by {
     prove every at in 0..table_block_count {
       if later.is_sound(at) {
@@ -97,43 +109,58 @@ fn write_between(edit volume: Volume, block: Int, bytes: [u8], earlier: Snapshot
 
     prove every at in 0..table_block_count {
       if Flash.program(at, later.at(at)) called {
-        volume.may_write_table(old volume, volume.midway_number(), later.at(at))
+        volume.may_write_table(was, volume.midway_number(), later.at(at))
       }
     }
 
-    prove if volume.mirror.has_checked_newest() and volume.mirror.newest is some(at) {
-      Flash.program(at, later.at(at)) called and not later.marked.has(at)
+    if volume.mirror.newest is some(at) {
+      prove may_leave(at, earlier.at(at), later.at(at))
+      if volume.mirror.has_checked_newest() {
+        prove last blocks.write(at, image, _) returned true and image == later.at(at)
+        prove Flash.program(at, later.at(at)) called and not later.marked.has(at)
+        prove if volume.mirror.is_complete { later.number_at(at) == volume.mirror.number }
+      }
     }
   }
 
   claim every other: Int {
-    if (old volume).is_in_step(earlier)
-        and earlier.may_become(later)
+    if was.is_between(earlier, later)
         and other != block
-        and (old volume).mapping.place_of(other) is some(place) {
+        and was.mapping.place_of(other) is some(place) {
       volume.mapping.place_of(other) == place and later.at(place) == earlier.at(place)
     }
   } by {
-    if other != block and (old volume).mapping.place_of(other) is some(place) {
-      prove table_block_count <= place < (old volume).mapping.chip_blocks()
-      prove not (old volume).mapping.is_free_for(block, place)
+    if other != block and was.mapping.place_of(other) is some(place) {
+      prove table_block_count <= place < was.mapping.chip_blocks()
+      prove not was.mapping.is_free_for(block, place)
       prove not blocks.was_touched(place)
     }
   }
 
-  claim if succeeds and (old volume).is_in_step(earlier) and earlier.may_become(later) {
-    volume.mirror.is_complete
-      and volume.mapping.place_of(block) is some(place)
-      and blocks.holds(later.at(place), block, bytes)
+  claim if was.is_between(earlier, later)
+      and (succeeds or volume.mapping.place_of(block) != was.mapping.place_of(block)) {
+    later.leads_to(volume.mapping, block, bytes)
+  } by {
+    if volume.mapping.place_of(block) is some(place) {
+      prove may_leave(place, earlier.at(place), later.at(place))
+      prove last blocks.write(place, image, _) returned true and image == later.at(place)
+    }
   }
 
-  claim if (old volume).is_in_step(earlier) and earlier.may_become(later) {
-    volume.has_changed_data(old volume, earlier, later, block, bytes)
+  claim if succeeds { volume.mirror.is_complete }
+  claim if was.is_between(earlier, later) {
+    volume.has_changed_data(was, earlier, later, block, bytes)
   } by {
     prove every place in table_block_count..later.contents.size {
       later.at(place) == earlier.at(place)
         or not blocks.has_any_seal(later.at(place))
         or Flash.program(place, later.at(place)) called
+    }
+
+    prove every place in table_block_count..later.contents.size {
+      if Flash.program(place, later.at(place)) called {
+        blocks.holds(later.at(place), block, bytes)
+      }
     }
   }
 
