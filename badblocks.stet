@@ -8,12 +8,16 @@
 
 pub module
 
+// Nothing that a caller passes or a chip holds may crash the meter. `must not panic` would also
+// ask that of the user's driver.
+must only panic explicitly
+
 part durability, proofs/write
 
 import ./flash { BlockSize, Flash, PowerCut }
 import ./internal/blocks { seal_size }
 import ./internal/mapping { Mapping, table_block_count }
-import ./internal/mirror { Mirror }
+import ./internal/mirror { Mirror, has_room }
 import ./internal/snapshot { Snapshot, is_copy_of, may_leave, number_of }
 
 pub type Problem =
@@ -52,6 +56,7 @@ pub unique type Volume {
   image: List<u8>,
   read_back: List<u8>,
 } where image.size >= seal_size, read_back.size == image.size
+  claim has_room(@image.size, @mapping)
 
 // Makes an empty volume on a new chip, with this many blocks set aside as spares. Blocks that have
 // arrived bad take theirs at once. If the power is cut, `mount` finds either the empty volume or no
@@ -130,6 +135,8 @@ pub fn mount() -> Volume fails Problem | PowerCut uses flash.Flash {
 fn new_buffer(size: BlockSize) -> List<u8> { List.filled(size, u8(0)) }
 
 fn Volume.of(take mapping: Mapping, take mirror: Mirror, take image: List<u8>) -> Volume {
+  proved require has_room(image.size, mapping)
+
   Volume { mapping, mirror, read_back: copy image, image }
 }
 
@@ -209,6 +216,8 @@ spec fn problem_with(unsealed: [u8]) -> Problem {
 }
 
 fn read_sealed(place: Size, block: Size, edit image: [u8]) {
+  require image.size >= seal_size, block < 1 << 31
+
   Flash.read(place, edit image)
   if blocks.is_sealed(image, u32(block)) { return }
   fail if blocks.is_erased(image) { Problem.blank } else { Problem.damaged }
@@ -369,6 +378,7 @@ type Contents = nothing | image
 
 // Moves a block to the first spare that takes its contents, and discards the spares that don't.
 fn Volume.move(edit self, block: Size, contents: Contents) {
+  require block < @block_count()
   claim terminates
   claim before Mapping.discard_spare(_) { last Volume.try_block(_, _, _) returned false }
   claim (old self).has_only_tried_spares()

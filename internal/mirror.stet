@@ -39,6 +39,11 @@ pub fn most_spares(block_size: BlockSize) -> Int {
   mapping.most_spares(block_size - mapping_at - seal_size)
 }
 
+// A table in a block of this size can describe this mapping, even when every spare has been used.
+pub spec fn has_room(block_size: Int, current: Mapping) -> Bool {
+  32 + 4 * current.spare_count <= block_size
+}
+
 pub fn Mirror.blocks_left(self) -> Int { table_block_count - @retired.count_ones() }
 
 // Fewer than two table blocks are left, or no numbers are.
@@ -48,6 +53,7 @@ pub spec fn Mirror.is_worn_out(self) -> Bool { @blocks_left() < 2 or @number == 
 // it returns true, a restart may find either this mapping or an earlier one.
 pub fn Mirror.save(edit self, current: Mapping, edit image: [u8], edit read_back: [u8]) -> Bool
     fails PowerCut {
+  proved require has_room(image.size, current), read_back.size == image.size
   claim never uses Flash except [Mirror.write_copy]
   claim @is_complete == (succeeds and result)
   claim if succeeds and not result { @is_worn_out() }
@@ -135,6 +141,7 @@ pub spec fn Mirror.has_checked_newest(self) -> Bool {
 }
 
 fn Mirror.encode(self, current: Mapping, edit image: [u8]) {
+  proved require has_room(image.size, current)
   claim is_copy_of(image, current)
   claim number_of(image) == @number and image.get(8) == @retired
 
@@ -157,7 +164,7 @@ fn Mirror.next_block(self) -> TableBlock? {
 
 // Retires the block if the copy can't be written there.
 fn Mirror.write_copy(edit self, block: TableBlock, image: [u8], edit read_back: [u8]) -> Bool {
-  proved require @newest != block
+  proved require @newest != block, read_back.size == image.size
   claim before Flash.erase(target) { target == block }
   claim @newest == if succeeds and result { some(block) } else { old @newest }
   claim if succeeds { result == (blocks.write(block) returned true) }
@@ -193,6 +200,8 @@ pub spec fn Mirror.has_chosen(self, found: Mapping, chip: Snapshot, seen: Int) -
 
 // Returns the sound copy with the highest number, or none if no copy is sound.
 pub fn load(chip_blocks: BlockCount, edit image: [u8]) -> (Mirror, Mapping)? fails PowerCut {
+  require image.size >= mapping_at + seal_size
+  claim if succeeds and result is some((_, found)) { has_room(image.size, found) }
   claim never uses Flash except [Flash.is_marked_bad, Flash.read]
   claim every chip: Snapshot {
     if succeeds and chip.was_read() and chip.contents.size == chip_blocks {
@@ -205,6 +214,7 @@ pub fn load(chip_blocks: BlockCount, edit image: [u8]) -> (Mirror, Mapping)? fai
 
   var mirror = Mirror.new(), found: Mapping? = none
   for block in 0..min(table_block_count, chip_blocks) {
+    invariant if found is some(best) { has_room(image.size, best) }
     invariant every chip: Snapshot {
       if chip.was_read() and chip.contents.size == chip_blocks {
         match found {
