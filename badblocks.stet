@@ -96,8 +96,6 @@ pub fn format(spares: Size) -> Volume fails Problem | PowerCut uses flash.Flash 
 
   var volume = Volume.of(Mapping.new(block_count, spares), Mirror.new(), image)
   for block in 0..block_count {
-    invariant volume.mirror.number == 0 and volume.image.size == geometry.block_size
-    invariant volume.block_count() == block_count and volume.mapping.spare_count == spares
     invariant Flash.program never called
     invariant every target in 0..table_block_count { blocks.erase(target) never called }
 

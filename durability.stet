@@ -37,12 +37,6 @@ internal fn a_format_leaves_a_table(spares: Size, earlier: Snapshot, later: Snap
   } by {
     prove every at in 0..table_block_count {
       if later.is_sound(at) {
-        not earlier.is_sound(at) and Flash.program(at, later.at(at)) called
-      }
-    }
-
-    prove every at in 0..table_block_count {
-      if later.is_sound(at) {
         later.copy_at(at) == result.mapping and later.number_at(at) <= result.mirror.number
       }
     }

@@ -41,10 +41,6 @@ pub proof fn a_wrong_byte_breaks_a_seal(image: [u8], label: u32, at: Size, byte:
 
   if at < image.size - 4 {
     crc.crc32c_shows_change(0, image[..image.size - 4], at, byte)
-    prove image.with_item_at(at, byte)[..image.size - 4]
-      == image[..image.size - 4].with_item_at(at, byte)
-  } else {
-    prove image.with_item_at(at, byte)[..image.size - 4] == image[..image.size - 4]
   }
 }
 

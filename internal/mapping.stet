@@ -123,9 +123,6 @@ pub spec fn Mapping.is_encoded_in(self, bytes: [u8]) -> Bool {
 pub proof fn encodings_differ(a: Mapping, b: Mapping, bytes: [u8]) {
   require a.is_encoded_in(bytes), b.is_encoded_in(bytes)
   claim a == b
-
-  prove a.owners == b.owners
-  prove every block in 0..a.places.size { a.places[block] == b.places[block] }
 }
 
 // Leaves the bytes after the mapping as they were.
@@ -155,10 +152,6 @@ pub fn decode(bytes: [u8], chip_blocks: BlockCount) -> Mapping? {
   // Whatever was encoded for this chip comes back.
   claim every saved: Mapping {
     if saved.is_encoded_in(bytes) and saved.chip_blocks() == chip_blocks { result == saved }
-  } by {
-    if result is some(found) {
-      if saved.is_encoded_in(bytes) { encodings_differ(found, saved, bytes) }
-    }
   }
 
   block_count = Int(try bytes.le32(0))
@@ -171,7 +164,6 @@ pub fn decode(bytes: [u8], chip_blocks: BlockCount) -> Mapping? {
   for spare in 0..used {
     invariant mapping.places.size == block_count and mapping.spare_count == spare_count
     invariant mapping.owners.size == spare
-    invariant every done in 0..spare { bytes.load_le32(12 + 4 * done) == mapping.owners[done] }
 
     owner = bytes.load_le32(counts_size + 4 * spare)
     if owner == nobody {

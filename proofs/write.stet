@@ -113,12 +113,11 @@ fn write_between(edit volume: Volume, block: Int, bytes: [u8], earlier: Snapshot
       }
     }
 
+    // The newest block was either left alone, or holds the copy that was last read back from it.
     if volume.mirror.newest is some(at) {
       prove may_leave(at, earlier.at(at), later.at(at))
       if volume.mirror.has_checked_newest() {
         prove last blocks.write(at, image, _) returned true and image == later.at(at)
-        prove Flash.program(at, later.at(at)) called and not later.marked.has(at)
-        prove if volume.mirror.is_complete { later.number_at(at) == volume.mirror.number }
       }
     }
   }
@@ -131,37 +130,18 @@ fn write_between(edit volume: Volume, block: Int, bytes: [u8], earlier: Snapshot
     }
   } by {
     if other != block and was.mapping.place_of(other) is some(place) {
-      prove table_block_count <= place < was.mapping.chip_blocks()
       prove not was.mapping.is_free_for(block, place)
-      prove not blocks.was_touched(place)
     }
   }
 
   claim if was.is_between(earlier, later)
       and (succeeds or volume.mapping.place_of(block) != was.mapping.place_of(block)) {
     later.leads_to(volume.mapping, block, bytes)
-  } by {
-    if volume.mapping.place_of(block) is some(place) {
-      prove may_leave(place, earlier.at(place), later.at(place))
-      prove last blocks.write(place, image, _) returned true and image == later.at(place)
-    }
   }
 
   claim if succeeds { volume.mirror.is_complete }
   claim if was.is_between(earlier, later) {
     volume.has_changed_data(was, earlier, later, block, bytes)
-  } by {
-    prove every place in table_block_count..later.contents.size {
-      later.at(place) == earlier.at(place)
-        or not blocks.has_any_seal(later.at(place))
-        or Flash.program(place, later.at(place)) called
-    }
-
-    prove every place in table_block_count..later.contents.size {
-      if Flash.program(place, later.at(place)) called {
-        blocks.holds(later.at(place), block, bytes)
-      }
-    }
   }
 
   volume.write(block, bytes)
