@@ -75,13 +75,18 @@ pub fn format(spares: Size) -> Volume fails Problem | PowerCut uses flash.Flash 
     Flash.read,
   ]
   claim every target in 0..table_block_count { blocks.erase(target) never called }
+  claim if fails {
+    Flash.program never called
+      or (any Mirror.save(left, saved, _, _) returned _ { has_written_first_table(saved, left) })
+      or any Mirror.save(left, saved, _, _) failed _ { has_written_first_table(saved, left) }
+  }
+
   claim if succeeds {
     result.mirror.is_complete
       and result.mirror.has_checked_newest()
-      and mirror.has_written_copies(result.mapping, 0, result.mirror.number)
+      and has_written_first_table(result.mapping, result.mirror)
       and any Flash.geometry() returned geometry {
-        result.mapping.chip_blocks() == geometry.block_count
-          and result.block_count() == geometry.block_count - 8 - spares
+        result.block_count() == geometry.block_count - 8 - spares
           and result.block_size() == geometry.block_size - 8
       }
   }
@@ -106,9 +111,17 @@ pub fn format(spares: Size) -> Volume fails Problem | PowerCut uses flash.Flash 
   volume
 }
 
+// All that has been programmed is copies of this mapping, which fills the chip.
+spec fn has_written_first_table(saved: Mapping, copies: Mirror) -> Bool {
+  mirror.has_written_copies(saved, 0, copies.number)
+    and any Flash.geometry() returned geometry { saved.chip_blocks() == geometry.block_count }
+}
+
 // Opens a formatted chip, using the newest sound copy of its table. It only reads.
 pub fn mount() -> Volume fails Problem | PowerCut uses flash.Flash {
   claim Flash.erase never called and Flash.program never called
+
+  // If the chip has a sound copy, it takes the newest.
   claim every chip: Snapshot {
     if chip.was_read() and not fails PowerCut(_) {
       if chip.has_table() {

@@ -52,10 +52,7 @@ Bench is Probe {
 
 // These claims are tried only on the calls below, since an Rng can't be generated.
 fn format_at_random(earlier: Snapshot, edit rng: random.Rng) -> (Volume, Snapshot) {
-  tested claim succeeds
-    and not earlier.has_table()
-    and earlier.has_its_size()
-    and earlier.may_become(result.1)
+  tested claim succeeds and began_new(earlier, result.1)
 
   (format(3 + rng.below(3)), Probe.look())
 }

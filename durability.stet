@@ -27,23 +27,56 @@ spec fn Volume.may_return(self, chip: Snapshot, block: Int, bytes: [u8]) -> Bool
   }
 }
 
+// The chip had no table, and the calls so far may have brought it to `later`.
+spec fn began_new(earlier: Snapshot, later: Snapshot) -> Bool {
+  not earlier.has_table() and earlier.has_its_size() and earlier.may_become(later)
+}
+
 internal fn a_format_leaves_a_table(spares: Size, earlier: Snapshot, later: Snapshot) -> Volume
     fails Problem | PowerCut uses flash.Flash {
-  claim if succeeds
-      and not earlier.has_table()
-      and earlier.has_its_size()
-      and earlier.may_become(later) {
-    result.is_in_step(later)
-  } by {
+  claim if succeeds and began_new(earlier, later) { result.is_in_step(later) } by {
+    // Every sound copy is one of the format's own, and the last of those was read back.
     prove every at in 0..table_block_count {
-      if later.is_sound(at) {
-        later.copy_at(at) == result.mapping and later.number_at(at) <= result.mirror.number
-      }
+      if later.is_sound(at) { Flash.program(at, later.at(at)) called }
     }
 
-    prove result.mirror.newest is some(at)
-      and Flash.program(at, later.at(at)) called
-      and later.is_sound(at)
+    prove result.mirror.newest is some(at) and Flash.program(at, later.at(at)) called
+    starts_in_step(result, later)
+  }
+
+  format(spares)
+}
+
+proof fn starts_in_step(volume: Volume, chip: Snapshot) {
+  require volume.mapping.chip_blocks() == chip.contents.size
+  require every at in 0..table_block_count {
+    if chip.is_sound(at) {
+      is_copy_of(chip.at(at), volume.mapping) and chip.number_at(at) <= volume.mirror.number
+    }
+  }
+
+  require volume.mirror.newest is some(at)
+    and not chip.marked.has(at)
+    and is_copy_of(chip.at(at), volume.mapping)
+    and chip.number_at(at) == volume.mirror.number
+  claim volume.is_in_step(chip)
+}
+
+// If a format fails or is cut short, any table that it leaves is one that a restart can go on from.
+internal fn a_failed_format_is_harmless(spares: Size, earlier: Snapshot, later: Snapshot) -> Volume
+    fails Problem | PowerCut uses flash.Flash {
+  claim if fails and began_new(earlier, later) and later.has_table() { later.is_formatted() } by {
+    prove every at in 0..table_block_count {
+      if later.is_sound(at) { Flash.program(at, later.at(at)) called }
+    }
+
+    prove every saved: Mapping, copies: Mirror {
+      if has_written_first_table(saved, copies) {
+        every at in 0..table_block_count {
+          if later.is_sound(at) { later.copy_at(at) == saved }
+        }
+      }
+    }
   }
 
   format(spares)

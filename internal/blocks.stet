@@ -120,6 +120,20 @@ pub fn write(block: Size, image: [u8], edit read_back: [u8]) -> Bool fails Power
 
 // Empties a block. Returns false if the chip reports a failure, or if anything is left in it.
 pub fn erase(block: Size, edit read_back: [u8]) -> Bool fails PowerCut {
+  claim before Flash.erase(target) { target == block and Flash.read never called }
+  claim Flash.program never called
+  claim every Flash.read(target, seen) returned _ {
+    target == block and succeeds and result == is_blank(seen)
+  }
+
+  claim if succeeds {
+    if result {
+      Flash.erase returned true and Flash.read returned _
+    } else {
+      Flash.erase returned false or Flash.read returned _
+    }
+  }
+
   if not Flash.erase(block) { return false }
   Flash.read(block, edit read_back)
   is_erased(read_back)
