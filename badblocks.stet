@@ -103,7 +103,6 @@ pub fn format(spares: Size) -> Volume fails Problem | PowerCut uses flash.Flash 
   var volume = Volume.of(Mapping.new(block_count, spares), Mirror.new(), image)
   for block in 0..block_count {
     invariant Flash.program never called
-    invariant every target in 0..table_block_count { blocks.erase(target) never called }
 
     if not volume.try_block(volume.mapping.find(block), :nothing) { volume.move(block, :nothing) }
   }

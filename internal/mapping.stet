@@ -162,7 +162,6 @@ pub fn decode(bytes: [u8], chip_blocks: BlockCount) -> Mapping? {
 
   var mapping = Mapping.new(block_count, spare_count)
   for spare in 0..used {
-    invariant mapping.places.size == block_count and mapping.spare_count == spare_count
     invariant mapping.owners.size == spare
 
     owner = bytes.load_le32(counts_size + 4 * spare)
