@@ -66,20 +66,68 @@ allocates nothing. test/soak.stet makes 500,000 writes to 4 KiB blocks, with abo
 and 400 spares used. In an optimized build, those writes and restarts took 0.25 s.
 
 ## What's proved
+**Data survives.** durability.stet proves these one call at a time. Each call leaves what the next
+one needs, so they hold over any run of writes, power cuts and restarts:
+- Once a write is acknowledged, `read` returns its bytes until that block is written again, unless
+  the power goes during the read. No write to another block changes that, however it ends, and nor
+  does a restart.
+- After a write that fails or is cut short, the only new thing that its block can return is that
+  write's bytes. A value that an acknowledged write has replaced never comes back.
+- A format that succeeds leaves a sound table, and no write ever leaves the chip without one. If a
+  format fails, any table that it leaves is one that `mount` can go on from.
+
+Those proofs suppose that one volume uses the chip at a time, and that the chip does as
+`Snapshot.was_read` and `Snapshot.may_become` in internal/snapshot.stet say:
+- Its reads are faithful, and its size and factory marks don't change.
+- A block changes only when it's erased or programmed, so decay isn't covered.
+- An erase or a program that goes wrong may leave anything in its block, except a good seal on bytes
+  that the block never held and wasn't given. That's the one chance in 2^32.
+
+**The format on the chip.**
+- A seal covers its whole block. A block that's wrong in any one byte, or is blank, never passes.
+- A mapping of any size decodes as it was encoded.
+- `mount` takes a sound copy with the highest number, from a block that the factory hasn't marked,
+  and fails with `no_table` only if there's none. It counts the table as saved just when a second
+  sound copy has that number. It never erases or programs.
+- `read` and `read_into` return what's sealed with the block's own number, where the block is, and
+  otherwise fail as `blank` or `damaged`. A `read_into` that fails leaves its buffer alone.
+
+**Blocks and the table.**
 - No two logical blocks share a physical one, and none is in a table block or an unused spare. That
   covers any table that startup loads.
 - A write never moves, erases or programs another logical block, even if it fails or is cut short.
-- A write is acknowledged only if its bytes were programmed where the block now is and read back
-  the same, and the table is marked as saved. A save sets that mark only after the same copy has been
-  written to two different blocks and read back.
-- A save never erases the block that it has recorded as holding the newest copy.
-- While the table is marked as saved, a write saves it again only if its block has moved.
-- A write fails with `out_of_spares` only when none is left, and `mount` never erases or programs.
+- A write is acknowledged only if its bytes were programmed where the block now is, and read back
+  the same.
+- A write is acknowledged only while the table counts as saved, and the saved table then has every
+  block where it is. A save counts only once the same copy has been written to two different blocks
+  and read back.
+- While the table counts as saved, a write saves it again only if its block has moved.
+- Finding a block takes constant time.
+- `format` erases and programs nothing unless it has looked for a table and found none.
+
+**Failures.**
+- A write fails only for a bad block number or size, for a power cut, with `out_of_spares` when a
+  block has failed and no spare is left, or with `table_not_saved` when fewer than two table blocks
+  are left or all 2^64 numbers are used.
+- A write uses spares only if the block's own place has failed. The search for a spare and the
+  saving of the table always end, if the driver's calls do.
+- No index, size or conversion in the layer can fail, whatever the chip holds, for any arguments
+  that fit their types. That doesn't cover your driver, or the simulated chip, whose misuse is
+  checked at run time.
 
 ## What's only tested
-That data survives a restart isn't proved: the table's encoding, startup's choice of the newest copy
-and its count of the copies, and reading are only tested. So are formatting, and that a write
-succeeds while there are good blocks for it. The tests compare a volume with a plain list of blocks,
-with two power cuts at every pair of points in two remappings, and over random lives of a chip that
-run until its spares or table blocks are gone. Indexes and sizes that aren't proved safe are checked
-at run time.
+- That either copy of the table may decay, and that decayed data reads as `damaged` when more than
+  one byte is wrong.
+- That a format succeeds on a chip that's good enough, replaces the blocks that arrived bad, and
+  leaves every block blank.
+- That a marked block is never erased or programmed, that a spare is passed over only if it's bad,
+  and that a retired table block stays retired after a restart.
+- That the simulated chip does what the proofs suppose (badblocks.tests). Nothing checks that of
+  your own chip.
+- A long run, in test/soak.stet. It prints its time but sets no limit on it, and nothing checks that
+  an ordinary write allocates nothing.
+
+The tests also compare a volume with a plain list of blocks, with two power cuts at every pair of
+points in two remappings, and over random lives of a chip that run until its spares or table blocks
+are gone. Others pin the bytes on the chip, and try large blocks, large pools and chips of more than
+65,536 blocks.
