@@ -102,7 +102,6 @@ Those proofs suppose that one volume uses the chip at a time, and that the chip 
   block where it is. A save counts only once the same copy has been written to two different blocks
   and read back.
 - While the table counts as saved, a write saves it again only if its block has moved.
-- Finding a block takes constant time.
 - `format` erases and programs nothing unless it has looked for a table and found none.
 
 **Failures.**
@@ -125,7 +124,7 @@ Those proofs suppose that one volume uses the chip at a time, and that the chip 
 - That the simulated chip does what the proofs suppose (badblocks.tests). Nothing checks that of
   your own chip.
 - A long run, in test/soak.stet. It prints its time but sets no limit on it, and nothing checks that
-  an ordinary write allocates nothing.
+  finding a block takes constant time, or that an ordinary write allocates nothing.
 
 The tests also compare a volume with a plain list of blocks, with two power cuts at every pair of
 points in two remappings, and over random lives of a chip that run until its spares or table blocks

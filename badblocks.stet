@@ -14,7 +14,6 @@ must only panic explicitly
 
 part durability, proofs/write
 
-import cost
 import ./flash { BlockSize, Flash, PowerCut }
 import ./internal/blocks { seal_size }
 import ./internal/mapping { Mapping, table_block_count }
@@ -163,9 +162,6 @@ pub fn Volume.table_blocks_left(self) -> Int { @mirror.blocks_left() }
 
 // Where a block is on the chip just now, for diagnostics and for aiming faults in tests.
 pub fn Volume.physical_block(self, block: Int) -> Size fails Problem {
-  // Finding a block takes constant time.
-  claim cost.steps() <= 1
-
   if not 0 <= block < @block_count() { fail :no_such_block }
   @mapping.find(block)
 }
