@@ -153,3 +153,18 @@ test "acknowledged data survives the decay of any one table block" {
     }
   }
 }
+
+test "a save that's cut short doesn't cost the only copy that hasn't decayed" {
+  decayed = each(0, 1)
+  for cut in 0..12 {
+    with Flash = Chip.new(small_chip, seed: cut) {
+      var volume = format(4), model = fill(edit volume)
+      Flash.decay(decayed)
+      Flash.set_defect(9, :erase_fails)
+      Flash.cut_power_after(cut)
+      _ = write_both(edit volume, edit model, 1, 20)
+      Flash.restore_power()
+      expect_agreement(mount(), model)
+    }
+  }
+}
