@@ -1,6 +1,7 @@
 // Compares a volume with a plain list of blocks, while blocks fail and the power is cut.
 
 import badblocks { Problem, Volume, format, mount }
+import crc
 import random
 import badblocks/flash { Flash, Geometry, PowerCut }
 import badblocks/simulated { Chip, Defect, Faults }
@@ -105,11 +106,32 @@ test "a format that's cut short leaves an empty volume, or a chip that can be fo
   }
 }
 
+// The table blocks that hold a sound copy with the highest number.
+fn current_copies() -> List<Size> {
+  var image = List.filled(Flash.geometry().block_size, u8(0)), found = List<Size>()
+  var highest: u64 = 0
+  for block in 0..8 {
+    Flash.read(block, edit image)
+    if image.load_le32(image.size - 4) != crc.crc32c(0, image[..image.size - 4]) { continue }
+
+    number = image.load_le64(0)
+    if number > highest {
+      highest = number
+      found.clear()
+    }
+
+    if number == highest { found.push(block) }
+  }
+
+  found
+}
+
 // The chip is small and its faults are frequent, so a run usually ends with the spares or the table
-// blocks used up.
+// blocks used up. Whenever it has two current copies of the table, either may decay.
 test "a chip's whole life agrees with a plain list of blocks" (seed: u32) {
   var rng = random.new(seed)
   geometry = Geometry { block_count: 20, block_size: each(64, 131) }
+  do_copies_decay = each(false, true)
   glitches = [0.0, 0.01, 0.1][rng.below(3)]
   with Flash = Chip.new(geometry, Faults { glitches }, rng.below(1 << 32)) {
     var volume = format(8), model = List.filled(4, Expected {})
@@ -118,6 +140,10 @@ test "a chip's whole life agrees with a plain list of blocks" (seed: u32) {
       if rng.below(5) == 0 {
         defect = rng.choice(Defect.all)
         Flash.set_defect(rng.below(20), if rng.below(3) == 0 { none } else { defect })
+      }
+
+      if do_copies_decay and rng.below(3) == 0 and current_copies() is [one, other] {
+        Flash.decay(if rng.below(2) == 0 { one } else { other })
       }
 
       if rng.below(3) == 0 { Flash.cut_power_after(rng.below(14)) }
