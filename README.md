@@ -79,7 +79,8 @@ one needs, so they hold over any run of writes, power cuts and restarts:
 Those proofs suppose that one volume uses the chip at a time, and that the chip does as
 `Snapshot.was_read` and `Snapshot.may_become` in internal/snapshot.stet say:
 - Its reads are faithful, and its size and factory marks don't change.
-- A block changes only when it's erased or programmed, so decay isn't covered.
+- A block changes only when it's erased or programmed, and a save never finds that a copy of the
+  table has decayed. So decay isn't covered.
 - An erase or a program that goes wrong may leave anything in its block, except a good seal on bytes
   that the block never held and wasn't given. That's the one chance in 2^32.
 
@@ -101,6 +102,8 @@ Those proofs suppose that one volume uses the chip at a time, and that the chip 
 - A write is acknowledged only while the table counts as saved, and the saved table then has every
   block where it is. A save counts only once the same copy has been written to two different blocks
   and read back.
+- Before a save erases anything, it reads the copy that it means to keep. If that has decayed, it
+  picks the copy that `mount` would take.
 - While the table counts as saved, a write saves it again only if its block has moved.
 - `format` erases and programs nothing unless it has looked for a table and found none.
 
@@ -115,8 +118,8 @@ Those proofs suppose that one volume uses the chip at a time, and that the chip 
   checked at run time.
 
 ## What's only tested
-- That either copy of the table may decay, and that decayed data reads as `damaged` when more than
-  one byte is wrong.
+- That either of the table's two copies may decay, even if the next save is then cut short, and
+  that decayed data reads as `damaged` when more than one byte is wrong.
 - That a format succeeds on a chip that's good enough, replaces the blocks that arrived bad, and
   leaves every block blank.
 - That a marked block is never erased or programmed, that a spare is passed over only if it's bad,

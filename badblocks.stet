@@ -269,7 +269,9 @@ pub fn Volume.write(edit self, block: Int, bytes: [u8]) fails Problem | PowerCut
 
   // It fails only for a cause, and says which.
   claim if fails PowerCut(_) {
-    blocks.write failed PowerCut or Flash.is_marked_bad failed PowerCut
+    blocks.write failed PowerCut
+      or Flash.is_marked_bad failed PowerCut
+      or Flash.read failed PowerCut
   }
 
   claim if fails Problem(problem) {
@@ -283,7 +285,7 @@ pub fn Volume.write(edit self, block: Int, bytes: [u8]) fails Problem | PowerCut
   }
 
   // From the rest, durability.stet proves what the chip then holds.
-  claim never uses Flash except [blocks.write, blocks.erase, Flash.is_marked_bad]
+  claim never uses Flash except [blocks.write, blocks.erase, Flash.is_marked_bad, Flash.read]
   claim blocks.erase never called
   claim if succeeds { 0 <= block < @block_count() }
   claim @mapping.chip_blocks() == (old self).mapping.chip_blocks()

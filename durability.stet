@@ -118,6 +118,10 @@ internal fn a_write_keeps_data(
       (old volume).may_return(earlier, other, found) or (other == block and found == bytes)
     }
   } by {
+    // Without these, the search only just finds the proof.
+    prove (old volume).is_between(earlier, later)
+    prove volume.has_changed_tables(old volume, earlier, later, volume.midway_number())
+    prove volume.has_changed_data(old volume, earlier, later, block, bytes)
     adds_no_garbage(
       old volume,
       volume,

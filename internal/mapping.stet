@@ -108,7 +108,7 @@ pub fn Mapping.discard_spare(edit self) {
 pub fn most_spares(room: Size) -> Int { (room - counts_size).floor_div(4) }
 
 // The size of the chip that this mapping fills.
-pub spec fn Mapping.chip_blocks(self) -> Int { table_block_count + @places.size + @spare_count }
+pub fn Mapping.chip_blocks(self) -> BlockCount { table_block_count + @places.size + @spare_count }
 
 // The bytes start with this mapping's encoding, and have room for it to use all of its spares.
 pub spec fn Mapping.is_encoded_in(self, bytes: [u8]) -> Bool {

@@ -54,11 +54,13 @@ pub spec fn Mirror.is_worn_out(self) -> Bool { @blocks_left() < 2 or @number == 
 pub fn Mirror.save(edit self, current: Mapping, edit image: [u8], edit read_back: [u8]) -> Bool
     fails PowerCut {
   proved require has_room(image.size, current), read_back.size == image.size
-  claim never uses Flash except [Mirror.write_copy]
+  claim never uses Flash except [Mirror.write_copy, Flash.is_marked_bad, Flash.read]
   claim @is_complete == (succeeds and result)
   claim if succeeds and not result { @is_worn_out() }
   claim if fails {
-    blocks.write failed PowerCut or Flash.is_marked_bad failed PowerCut
+    blocks.write failed PowerCut
+      or Flash.is_marked_bad failed PowerCut
+      or Flash.read failed PowerCut
   }
 
   claim terminates
@@ -79,6 +81,13 @@ pub fn Mirror.save(edit self, current: Mapping, edit image: [u8], edit read_back
     if blocks.was_touched(target) { target < table_block_count }
   }
 
+  // Before it erases anything, it reads the copy that it relies on, and that's the only one that it
+  // can find to have decayed.
+  claim before has_decayed(block, _) { old @newest == block and Flash.erase never called }
+  claim before Flash.erase(_) {
+    if (old self).newest is some(newest) { has_decayed(newest, _) returned _ }
+  }
+
   // All that it writes is copies of this mapping, numbered above any that came before.
   claim @number >= old @number and has_written_copies(current, old @number, @number)
 
@@ -86,6 +95,7 @@ pub fn Mirror.save(edit self, current: Mapping, edit image: [u8], edit read_back
   claim if @is_complete { @has_checked_newest() and @number > old @number }
 
   @is_complete = false
+  @check_newest(current.chip_blocks(), edit image)
 
   // Retiring a table block changes the table, so both copies are then written again.
   while not @is_complete {
@@ -109,6 +119,37 @@ pub fn Mirror.save(edit self, current: Mapping, edit image: [u8], edit read_back
   true
 }
 
+// The newest copy may have decayed since it was last read. Sparing that one would let a save erase
+// the last sound copy, so the one that a restart would take is spared in its place.
+fn Mirror.check_newest(edit self, chip_blocks: BlockCount, edit image: [u8]) {
+  require image.size >= mapping_at + seal_size
+  claim has_found_decay() or @newest == old @newest
+  claim every chip: Snapshot {
+    if succeeds and has_found_decay() and chip.was_read() and chip.contents.size == chip_blocks {
+      if @newest is some(spared) { chip.is_newest(spared) } else { not chip.has_table() }
+    }
+  }
+
+  newest = @newest else return
+  if not has_decayed(newest, edit image) { return }
+  found = load(chip_blocks, edit image)
+  @newest = if found is some((on_chip, _)) { on_chip.newest } else { none }
+}
+
+// Reads a block that was given a copy of the table, and returns whether its seal has broken.
+fn has_decayed(block: TableBlock, edit image: [u8]) -> Bool fails PowerCut {
+  require image.size >= seal_size
+  claim if succeeds { Flash.read returned _ }
+  claim every Flash.read(target, seen) returned _ {
+    target == block and succeeds and result == not blocks.has_seal(seen, table_label)
+  }
+
+  Flash.read(block, edit image)
+  not blocks.is_sealed(image, table_label)
+}
+
+pub spec fn has_found_decay() -> Bool { has_decayed returned true }
+
 // Each program was of a sound copy of this mapping, in a table block, with a number in this range.
 pub spec fn has_written_copies(current: Mapping, above: Int, highest: Int) -> Bool {
   every target: Int, image: List<u8> {
@@ -120,10 +161,10 @@ pub spec fn has_written_copies(current: Mapping, above: Int, highest: Int) -> Bo
   }
 }
 
-// The block that it records as the newest has been left alone since `earlier`, or has been given a
-// checked copy. If it's complete, that copy has its highest number.
+// Unless a copy has decayed, the block that it records as the newest has been left alone since
+// `earlier`, or has been given a checked copy. If it's complete, that copy has its highest number.
 pub spec fn Mirror.has_kept_a_copy(self, earlier: Mirror) -> Bool {
-  @has_left_newest_alone(earlier) or @has_checked_newest()
+  has_found_decay() or @has_left_newest_alone(earlier) or @has_checked_newest()
 }
 
 spec fn Mirror.has_left_newest_alone(self, earlier: Mirror) -> Bool {

@@ -3,6 +3,7 @@
 import ../flash { Flash }
 import ./blocks { table_label }
 import ./mapping { Mapping, table_block_count }
+import ./mirror { has_found_decay }
 
 // The bytes of each physical block, and the blocks that the factory marked.
 pub data Snapshot { contents: List<List<u8>>, marked: List<Int> } where contents.size <= 1 << 31
@@ -18,9 +19,11 @@ pub spec fn Snapshot.was_read(self) -> Bool {
 }
 
 // What's assumed of the chip: the erases and programs so far, even if they went wrong or were cut
-// short, may have turned this snapshot into that one.
+// short, may have turned this snapshot into that one. Nothing decays, so a copy of the table that
+// was sound is still sealed when a save reads it again.
 pub spec fn Snapshot.may_become(self, later: Snapshot) -> Bool {
   @has_its_marks()
+    and not has_found_decay()
     and later.marked == @marked
     and later.contents.size == @contents.size
     and every block in 0..@contents.size { may_leave(block, @at(block), later.at(block)) }

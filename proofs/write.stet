@@ -189,9 +189,10 @@ proof fn adds_no_garbage(
 ) {
   require was.is_in_step(earlier), volume.has_changed_tables(was, earlier, later, midway)
   require volume.has_changed_data(was, earlier, later, block, bytes)
-  require volume.may_return(later, other, found), not (other == block and found == bytes)
-  claim was.may_return(earlier, other, found)
+  require volume.may_return(later, other, found)
+  claim was.may_return(earlier, other, found) or (other == block and found == bytes)
 
+  if other == block and found == bytes { return }
   prove every saved: Mapping {
     if saved.chip_blocks() == later.contents.size and later.leads_to(saved, other, found) {
       earlier.leads_to(saved, other, found)
