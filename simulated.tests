@@ -69,3 +69,12 @@ test "faults come about as often as asked" {
 
   expect 130 < chip.blocks.count(block => block.defect is not none) < 230
 }
+
+test "an erase that's sure to glitch always goes wrong" {
+  with Flash = Chip.new(small, Faults { glitches: 1.0 }) {
+    for _ in 0..20 {
+      Flash.blocks[0].bytes.fill(0)
+      expect not (Flash.erase(0) and contents(0) == filled(0xff))
+    }
+  }
+}
