@@ -78,3 +78,36 @@ test "an erase that's sure to glitch always goes wrong" {
     }
   }
 }
+
+// Of 1,000 erases and 1,000 programs of block 0, how many of each report failure or store the wrong
+// bytes.
+fn count_faults(edit chip: Chip) -> (Int, Int) {
+  var erases = 0, programs = 0
+  for _ in 0..1000 {
+    chip.blocks[0].bytes.fill(0)
+    is_erased = with Flash = edit chip { Flash.erase(0) and contents(0) == filled(0xff) }
+    if not is_erased { erases += 1 }
+
+    chip.blocks[0].bytes.fill(0xff)
+    is_stored = with Flash = edit chip { Flash.program(0, filled(0)) and contents(0) == filled(0) }
+    if not is_stored { programs += 1 }
+  }
+
+  (erases, programs)
+}
+
+test "each operation glitches as often as asked, and always shows its block's lasting defect" {
+  (glitches, fewest, most) = each((0.0, 0, 0), (0.1, 60, 140), (0.5, 430, 570), (1.0, 1000, 1000))
+  defect = each(Defect.all)
+  var chip = Chip.new(small, Faults { glitches })
+  (erases, programs) = count_faults(edit chip)
+  expect fewest <= erases <= most and fewest <= programs <= most
+
+  chip.set_defect(0, defect)
+  (bad_erases, bad_programs) = count_faults(edit chip)
+  if defect is :erase_fails | :erase_tears | :erase_ignored {
+    expect bad_erases == 1000 and fewest <= bad_programs <= most
+  } else {
+    expect bad_programs == 1000 and fewest <= bad_erases <= most
+  }
+}
