@@ -18,6 +18,9 @@ pub type Defect =
   | false_alarm    // A program reports failure, though all of its bytes arrived.
   | flipped_bit    // A program reports success, with one bit wrong.
 
+const erase_defects: List<Defect> = [:erase_fails, :erase_tears, :erase_ignored]
+const program_defects: List<Defect> = [:program_tears, :false_alarm, :flipped_bit]
+
 pub type Chance = F64 where 0.0 <= it <= 1.0
 
 pub data Faults {
@@ -82,7 +85,7 @@ pub Chip is Flash {
     if @blocks[block].is_marked { panic("erased a block that the factory marked as bad") }
     is_cut = @start_operation()
     if @rng.chance(@faults.wears_out) { @blocks[block].defect = @rng.choice(Defect.all) }
-    defect = @defect_now(block)
+    defect = @defect_now(block, erase_defects)
 
     edit target = @blocks[block]
     target.erase_count += 1
@@ -100,7 +103,7 @@ pub Chip is Flash {
     if @blocks[block].is_marked { panic("programmed a block that the factory marked as bad") }
     if bytes.size != @shape.block_size { panic("programmed something other than a whole block") }
     is_cut = @start_operation()
-    defect = @defect_now(block)
+    defect = @defect_now(block, program_defects)
 
     edit target = @blocks[block]
     if is_cut or defect == :program_tears {
@@ -131,8 +134,10 @@ fn Chip.start_operation(edit self) -> Bool {
   @power is :off
 }
 
-fn Chip.defect_now(edit self, block: Size) -> Defect? {
-  if @rng.chance(@faults.glitches) { @rng.choice(Defect.all) } else { @blocks[block].defect }
+// Which defect an operation shows, of those that it can: its block's lasting one, or a glitch.
+fn Chip.defect_now(edit self, block: Size, possible: [Defect]) -> Defect? {
+  glitch = if @rng.chance(@faults.glitches) { @rng.choice(possible) } else { none }
+  if @blocks[block].defect is some(lasting) and possible.has(lasting) { lasting } else { glitch }
 }
 
 simd fn clear_bits(edit stored: [u8], bytes: [u8]) {
