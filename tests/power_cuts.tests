@@ -64,8 +64,8 @@ test "two power cuts, at every pair of points, lose nothing that was acknowledge
   bad_table_block = each(0, 1)
   restarts = each(true, false)
   for first_cut in 0..24 {
-    for second_cut in 0..16 {
-      with Flash = Chip.new(small_chip, seed: first_cut * 16 + second_cut) {
+    for second_cut in 0..20 {
+      with Flash = Chip.new(small_chip, seed: first_cut * 20 + second_cut) {
         var volume = format(4), model = fill(edit volume)
         for block in [9, 12, bad_table_block] { Flash.set_defect(block, defect) }
 
@@ -80,7 +80,7 @@ test "two power cuts, at every pair of points, lose nothing that was acknowledge
         Flash.set_defect(10, defect)
         Flash.cut_power_after(second_cut)
         outcome_again = write_both(edit volume, edit model, 2, 22)
-        expect outcome_again == :acknowledged or (outcome_again == :cut and second_cut < 15)
+        expect outcome_again == :acknowledged or (outcome_again == :cut and second_cut < 19)
         Flash.restore_power()
         expect_agreement(mount(), model)
       }
