@@ -1,6 +1,19 @@
 # Notes
 
 ## Open questions about the spec
+- **Is it worth changing the format on the chip, so that a half-erased block is always noticed?**
+  Taken as no, since the spec lets the block that's being written be left unfinished, and chips in
+  the field hold this format. But it's an exception to rule 2. Fill a block with 4-byte values, each
+  followed by its CRC-32C, and cut the power in the next write's erase. In 58 of 2,000 simulated
+  cuts, `read` returned the block with its first entries erased. Those bytes are just what a
+  finished write of them would leave, so the cure is a seal with another checksum.
+- **What should startup do once every current copy of the table is lost?** The spec has it take the
+  newest sound one, and it does, even if that's an old table in a block that was retired because it
+  wouldn't erase. Blocks that have moved since can then return replaced data without an error.
+  Trying to zero a table block as it's retired would make that rarer.
+- **Should `format` refuse a chip that has data but no table?** Taken as no, so that such a chip can
+  be used again. A meter that formats on `no_table` then erases data that might have been recovered.
+  The alternative is a new problem for that case, and a separate call that wipes the chip.
 - **Does one saved copy count as a saved table?** Taken as no. A write is acknowledged only while
   both copies hold the current mapping. A volume that can't get back to two copies refuses every
   write, and can still be read.
@@ -15,7 +28,7 @@
 1. What I was told is written reads back as I wrote it, whenever the power is cut, until I write
    that block again.
 2. A write that fails or is cut short harms no other block, and its own block never passes off
-   garbage as my data.
+   garbage as my data, except as the first question says.
 3. No two of my blocks ever share a physical block, and none shares one with the table.
 4. When the spares run out or the table can't be saved, my write fails and says why, and my other
    blocks stay readable.
@@ -28,7 +41,12 @@
   sound blocks still work.
 - A bad block is remembered across a restart only once a table that records it has been saved.
   Otherwise it's tried again, so `spares_left` and `table_blocks_left` can rise after a restart.
-- `spares_left` counts spares that haven't been tried, including any that arrived bad.
+- `spares_left` and `table_blocks_left` count blocks that haven't been tried, including any that
+  arrived bad.
+- The table's blocks can run out before the pool does, if faults are frequent, since the pool never
+  stands in for them.
+- A copy of the table that decays while a volume is mounted is replaced only by the next save, or by
+  the first write after a restart.
 - A chip with a sound table can't be formatted again, since that would forget its retired blocks.
 - A format that fails with `table_not_saved` may leave one copy. The chip then mounts as an empty
   volume, whose writes fail until a second copy can be saved.

@@ -21,6 +21,9 @@ fn main() {
 }
 ```
 
+**`format` erases every block,** and `no_table` can also mean that a used chip has lost its table.
+If its data would be worth recovering, format once, at the factory, and not at startup as above.
+
 demo/main.stet is a parking meter that meets a bad block and a power cut. `stet run demo/main.stet`
 builds and runs it.
 
@@ -56,14 +59,22 @@ The faults that it's built for are those of simulated.stet:
 - An erase or a program goes wrong, once or for good, whether or not the chip reports it.
 - The power goes during any operation, and leaves any part of it done.
 
-Reads are taken to be faithful. If stored bits decay anyway, a data block reads as `damaged`, and
-the loss of either table copy is survived, but not of both. Damage gets past a checksum about once
-in 2^32 times. There's no wear leveling or error correction.
+Reads are taken to be faithful, and there's no wear leveling or error correction. If stored bits
+decay anyway, a data block reads as `damaged`, and the loss of either table copy is survived.
+
+Two things can make a read return wrong data without failing:
+- **Losing every current copy of the table.** There may be just one from a save that's cut short
+  until the next write, or once the table can't be saved. `mount` then fails with `no_table`, unless
+  a retired table block still has an old table. It takes that one, and blocks that have moved since
+  may return their old contents.
+- **Damage that gets past the checksum.** Random damage does about once in 2^32 times. But **don't
+  store 4-byte values that are each followed by their own CRC-32C.** Eight erased bytes are such a
+  pair too, so if the power goes while that block is rewritten, it can read back partly erased.
 
 ## Speed
 Finding a block is one array lookup. An ordinary write is one erase, one program and one read, and
 allocates nothing. test/soak.stet makes 500,000 writes to 4 KiB blocks, with about 2,000 power cuts
-and 400 spares used. In an optimized build, those writes and restarts took 0.25 s.
+and 550 spares used. In an optimized build, those writes and restarts took 0.5 s.
 
 ## What's proved
 **Data survives.** durability.stet proves these one call at a time. Each call leaves what the next
@@ -81,8 +92,8 @@ Those proofs suppose that one volume uses the chip at a time, and that the chip 
 - Its reads are faithful, and its size and factory marks don't change.
 - A block changes only when it's erased or programmed, and a save never finds that a copy of the
   table has decayed. So decay isn't covered.
-- An erase or a program that goes wrong may leave anything in its block, except a good seal on bytes
-  that the block never held and wasn't given. That's the one chance in 2^32.
+- A write that goes wrong may leave anything in a block, except a good seal on bytes that it didn't
+  find there and didn't program. So damage that gets past the checksum isn't covered.
 
 **The format on the chip.**
 - A seal covers its whole block. A block that's wrong in any one byte, or is blank, never passes.
@@ -102,8 +113,7 @@ Those proofs suppose that one volume uses the chip at a time, and that the chip 
 - A write is acknowledged only while the table counts as saved, and the saved table then has every
   block where it is. A save counts only once the same copy has been written to two different blocks
   and read back.
-- Before a save erases anything, it reads the copy that it means to keep. If that has decayed, it
-  picks the copy that `mount` would take.
+- Before a save erases anything, it reads the copy that it means to keep.
 - While the table counts as saved, a write saves it again only if its block has moved.
 - `format` erases and programs nothing unless it has looked for a table and found none.
 
