@@ -203,6 +203,8 @@ proof fn adds_no_garbage(
     earlier.leads_to(was.mapping, other, found)
   }
 
+  // Any table that a restart could take is one that this write saved, or one that it could have
+  // taken before.
   prove every at in 0..table_block_count {
     if volume.mirror.candidate_at(later, at) is some(saved) {
       saved.chip_blocks() == later.contents.size
