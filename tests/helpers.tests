@@ -7,3 +7,6 @@ pub const small_chip = Geometry { block_count: 16, block_size: 64 }
 pub fn record(value: Int, size: Size = 56) -> List<u8> {
   List.filled_by(size, at => u8.wrap(value * 37 + at * 11))
 }
+
+// With ten spares, it has table blocks 0 to 7, home blocks 8 to 53 and spares 54 to 63.
+pub const meter_chip = Geometry { block_count: 64, block_size: 520 }
