@@ -1,12 +1,6 @@
 # Notes
 
 ## Open questions about the spec
-- **Is it worth changing the format on the chip, so that a half-erased block is always noticed?**
-  Taken as no, since the spec lets the block that's being written be left unfinished, and chips in
-  the field hold this format. But it's an exception to rule 2. Fill a block with 4-byte values, each
-  followed by its CRC-32C, and cut the power in the next write's erase. In 58 of 2,000 simulated
-  cuts, `read` returned the block with its first entries erased. Those bytes are just what a
-  finished write of them would leave, so the cure is a seal with another checksum.
 - **What should startup do once every current copy of the table is lost?** The spec has it take the
   newest sound one, and it does, even if that's an old table in a block that was retired because it
   wouldn't erase. Blocks that have moved since can then return replaced data without an error.
@@ -28,7 +22,7 @@
 1. What I was told is written reads back as I wrote it, whenever the power is cut, until I write
    that block again.
 2. A write that fails or is cut short harms no other block, and its own block never passes off
-   garbage as my data, except as the first question says.
+   garbage as my data, even if my records carry a common checksum of their own.
 3. No two of my blocks ever share a physical block, and none shares one with the table.
 4. When the spares run out or the table can't be saved, my write fails and says why, and my other
    blocks stay readable.

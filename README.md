@@ -51,8 +51,12 @@ or `damaged`. If you can't lose the old value, write the new one to another bloc
 | The last `spares` | The pool |
 
 A chip has up to 2^31 blocks, of 64 bytes to 1 GiB each. The layer keeps the last 8 bytes of each
-for a label and a CRC-32C, so a 520-byte block holds 512. A table has to fit in one block, which
+for a label and a checksum, so a 520-byte block holds 512. A table has to fit in one block, which
 allows `(block_size - 32) / 4` spares: 122 with 520-byte blocks, or 1,016 with 4,096.
+
+The checksum is computed as CRC-32 is, but with a polynomial of the layer's own, 0xac24a0af, so that
+of `123456789` is 0x57ee5744. **A chip from an earlier version, which used CRC-32C, counts as new,**
+and the startup line above erases it.
 
 The faults that it's built for are those of simulated.stet:
 - A block arrives bad, with or without the factory's mark.
@@ -67,9 +71,10 @@ Two things can make a read return wrong data without failing:
   until the next write, or once the table can't be saved. `mount` then fails with `no_table`, unless
   a retired table block still has an old table. It takes that one, and blocks that have moved since
   may return their old contents.
-- **Damage that gets past the checksum.** Random damage does about once in 2^32 times. But **don't
-  store 4-byte values that are each followed by their own CRC-32C.** Eight erased bytes are such a
-  pair too, so if the power goes while that block is rewritten, it can read back partly erased.
+- **Damage that gets past the checksum.** It has 32 bits, so damage to more than one byte passes by
+  chance about once in 2^32 times. That's the same for records that carry a common checksum of their
+  own, wherever they start. Data that's built to fool it can do so every time, as can records that
+  you check with the layer's own polynomial. It's no defense against tampering.
 
 ## Speed
 Finding a block is one array lookup. An ordinary write is one erase, one program and one read, and
@@ -130,6 +135,8 @@ Those proofs suppose that one volume uses the chip at a time, and that the chip 
 ## What's only tested
 - That either of the table's two copies may decay, even if the next save is then cut short, and
   that decayed data reads as `damaged` when more than one byte is wrong.
+- That a half-erased block reads as `damaged` when its records carry checksums of their own, of 20
+  common kinds.
 - That a format succeeds on a chip that's good enough, replaces the blocks that arrived bad, and
   leaves every block blank.
 - That a marked block is never erased or programmed, that a spare is passed over only if it's bad,

@@ -3,12 +3,12 @@
 // Every block that the layer writes ends with a seal, which shows later that the write finished:
 //
 //   4 bytes  a label that says what the block holds
-//   4 bytes  the CRC-32C of everything before it
+//   4 bytes  the checksum of everything before it
 //
 // All numbers on the chip are little-endian.
 
-import crc
 import ../flash { Flash, PowerCut, erased_byte }
+import ./checksum
 
 pub const seal_size = 8
 
@@ -21,7 +21,7 @@ pub spec fn has_seal(image: [u8], label: Int) -> Bool {
   opaque
   image.size >= 8
     and image.load_le32(image.size - 8) == label
-    and image.load_le32(image.size - 4) == crc.crc32c_of(0, image[..image.size - 4])
+    and image.load_le32(image.size - 4) == checksum.by_definition(image[..image.size - 4])
 }
 
 pub spec fn has_any_seal(image: [u8]) -> Bool {
@@ -40,7 +40,7 @@ pub proof fn a_wrong_byte_breaks_a_seal(image: [u8], label: u32, at: Size, byte:
   claim not has_seal(image.with_item_at(at, byte), other)
 
   if at < image.size - 4 {
-    crc.crc32c_shows_change(0, image[..image.size - 4], at, byte)
+    checksum.shows_a_wrong_byte(image[..image.size - 4], at, byte)
   }
 }
 
@@ -50,7 +50,7 @@ pub fn seal(edit image: [u8], label: u32) {
 
   checksum_at = image.size - 4
   image.store_le32(image.size - seal_size, label)
-  image.store_le32(checksum_at, crc.crc32c(0, image[..checksum_at]))
+  image.store_le32(checksum_at, checksum.of(image[..checksum_at]))
 }
 
 pub fn is_sealed(image: [u8], label: u32) -> Bool {
@@ -59,7 +59,7 @@ pub fn is_sealed(image: [u8], label: u32) -> Bool {
 
   checksum_at = image.size - 4
   image.load_le32(image.size - seal_size) == label
-    and image.load_le32(checksum_at) == crc.crc32c(0, image[..checksum_at])
+    and image.load_le32(checksum_at) == checksum.of(image[..checksum_at])
 }
 
 pub spec fn is_blank(image: [u8]) -> Bool {

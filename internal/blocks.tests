@@ -15,8 +15,8 @@ test "a seal is good only for its own label" {
 }
 
 // Chips in the field hold this format. The checksum was worked out by another program.
-test "a seal is the label, and then the CRC-32C of all that's before it" {
-  expect sealed(9, 0x0102_0304, 520).last_items(8) == [4, 3, 2, 1, 0x6e, 0xcf, 0x95, 0x2e]
+test "a seal is the label, and then the checksum of all that's before it" {
+  expect sealed(9, 0x0102_0304, 520).last_items(8) == [4, 3, 2, 1, 0xd3, 0x2e, 0x35, 0xd7]
 }
 
 test "any flipped bit breaks a seal" {

@@ -39,7 +39,7 @@ test "a copy is its number, the retired table blocks, the mapping and a seal" {
       "01ffffff",
       "040000000400000002000000ffffffff01000000",
       "ff".repeat(24),
-      "b17adbba6d5a2e03",
+      "b17adbba46d0a510",
     ].join("")
 }
 

@@ -1,10 +1,10 @@
 // Compares a volume with a plain list of blocks, while blocks fail and the power is cut.
 
 import badblocks { Problem, Volume, format, mount }
-import crc
 import random
 import badblocks/flash { Flash, Geometry, PowerCut }
 import badblocks/simulated { Chip, Defect, Faults }
+import ../internal/blocks
 import ./helpers { record, small_chip }
 
 // What the spec lets one block hold: its acknowledged value, or after writes that didn't finish,
@@ -112,7 +112,7 @@ fn current_copies() -> List<Size> {
   var highest: u64 = 0
   for block in 0..8 {
     Flash.read(block, edit image)
-    if image.load_le32(image.size - 4) != crc.crc32c(0, image[..image.size - 4]) { continue }
+    if not blocks.is_sealed(image, blocks.table_label) { continue }
 
     number = image.load_le64(0)
     if number > highest {
