@@ -82,6 +82,21 @@ internal fn a_failed_format_is_harmless(spares: Size, earlier: Snapshot, later: 
   format(spares)
 }
 
+// This is README.md's startup line. It erases and programs nothing until its reads have ruled out
+// every chip that has a table or holds data.
+internal fn startup_erases_no_data(spares: Size, chip: Snapshot) -> Volume fails Problem | PowerCut
+    uses flash.Flash {
+  claim before Flash.erase(_) {
+    if chip.was_read() { chip.is_new() }
+  }
+
+  claim before Flash.program(_, _) {
+    if chip.was_read() { chip.is_new() }
+  }
+
+  mount() catch Problem.no_table { format(spares) }
+}
+
 internal fn a_write_keeps_data(
   edit volume: Volume,
   block: Int,

@@ -28,6 +28,11 @@ pub spec fn has_any_seal(image: [u8]) -> Bool {
   image.size >= 8 and has_seal(image, image.load_le32(image.size - 8))
 }
 
+// A write of some logical block finished here, and is undamaged.
+pub spec fn has_data_seal(image: [u8]) -> Bool {
+  has_any_seal(image) and image.load_le32(image.size - 8) < table_label
+}
+
 // The image is these bytes, and then a seal with this label.
 pub spec fn holds(image: [u8], label: Int, bytes: [u8]) -> Bool {
   opaque

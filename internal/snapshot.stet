@@ -98,6 +98,17 @@ pub spec fn Snapshot.is_formatted(self) -> Bool {
   }
 }
 
+// Some unmarked block beyond the table's has a finished, undamaged write in it.
+pub spec fn Snapshot.holds_data(self) -> Bool {
+  any block in table_block_count..@contents.size { @has_data_at(block) }
+}
+
+pub spec fn Snapshot.has_data_at(self, block: Int) -> Bool {
+  not @marked.has(block) and blocks.has_data_seal(@at(block))
+}
+
+pub spec fn Snapshot.is_new(self) -> Bool { not @has_table() and not @holds_data() }
+
 // Where this mapping puts a logical block, the chip has these bytes, sealed as that block's.
 pub spec fn Snapshot.leads_to(self, by_way_of: Mapping, block: Int, bytes: [u8]) -> Bool {
   by_way_of.place_of(block) is some(place) and blocks.holds(@at(place), block, bytes)
