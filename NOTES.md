@@ -5,9 +5,6 @@
   newest sound one, and it does, even if that's an old table in a block that was retired because it
   wouldn't erase. Blocks that have moved since can then return replaced data without an error.
   Trying to zero a table block as it's retired would make that rarer.
-- **Should `format` refuse a chip that has data but no table?** Taken as no, so that such a chip can
-  be used again. A meter that formats on `no_table` then erases data that might have been recovered.
-  The alternative is a new problem for that case, and a separate call that wipes the chip.
 - **Does one saved copy count as a saved table?** Taken as no. A write is acknowledged only while
   both copies hold the current mapping. A volume that can't get back to two copies refuses every
   write, and can still be read.
@@ -28,6 +25,7 @@
    blocks stay readable.
 5. Once a chip is formatted, it always has a sound table for startup to find.
 6. The table is rewritten only for a change of mapping, or to replace a copy that's missing.
+7. Starting up as README.md shows never erases a chip that holds my data.
 
 ## Other rules that a user would notice
 - One failed erase, program or read-back retires a block, even if the fault would have passed.
@@ -42,5 +40,9 @@
 - A copy of the table that decays while a volume is mounted is replaced only by the next save, or by
   the first write after a restart.
 - A chip with a sound table can't be formatted again, since that would forget its retired blocks.
+- A first format that fails or is cut short never leads to `table_lost`.
+- Without a sound table, `mount` and `format` may each read the whole chip. With one, they read only
+  the table's blocks.
+- `pool_too_large` comes before `already_formatted` and `table_lost`.
 - A format that fails with `table_not_saved` may leave one copy. The chip then mounts as an empty
   volume, whose writes fail until a second copy can be saved.

@@ -21,16 +21,18 @@ fn main() {
 }
 ```
 
-**`format` erases every block,** and `no_table` can also mean that a used chip has lost its table.
-If its data would be worth recovering, format once, at the factory, and not at startup as above.
+That startup line never erases a chip that *holds data*, which means that some unmarked block beyond
+the table's has a finished, undamaged write in it, whether in a home, a spare or a retired block.
+If such a chip has no sound table, `mount` and `format` both fail with `table_lost` and change
+nothing, so that the data can be recovered on a bench.
 
 demo/main.stet is a parking meter that meets a bad block and a power cut. `stet run demo/main.stet`
 builds and runs it.
 
 | Call | What it does | Fails with |
 |-|-|-|
-| `format(spares)` | Makes an empty volume on a new chip | `already_formatted`, `pool_too_large`, `out_of_spares`, `table_not_saved` |
-| `mount()` | Opens a chip at startup, from the newest sound table | `no_table` |
+| `format(spares)` | Makes an empty volume on a new chip | `pool_too_large`, `already_formatted`, `table_lost`, `out_of_spares`, `table_not_saved` |
+| `mount()` | Opens a chip at startup, from the newest sound table | `no_table`, `table_lost` |
 | `volume.write(block, bytes)` | Replaces one whole block | `no_such_block`, `wrong_size`, `out_of_spares`, `table_not_saved` |
 | `volume.read(block)` | Returns one block | `no_such_block`, `blank`, `damaged` |
 | `volume.read_into(block, edit bytes)` | The same, without allocating | Those, and `wrong_size` |
@@ -68,9 +70,9 @@ decay anyway, a data block reads as `damaged`, and the loss of either table copy
 
 Two things can make a read return wrong data without failing:
 - **Losing every current copy of the table.** There may be just one from a save that's cut short
-  until the next write, or once the table can't be saved. `mount` then fails with `no_table`, unless
-  a retired table block still has an old table. It takes that one, and blocks that have moved since
-  may return their old contents.
+  until the next write, or once the table can't be saved. `mount` then fails, unless a retired
+  table block still has an old table. It takes that one, and blocks that have moved since may return
+  their old contents.
 - **Damage that gets past the checksum.** It has 32 bits, so damage to more than one byte passes by
   chance about once in 2^32 times. That's the same for records that carry a common checksum of their
   own, wherever they start. Data that's built to fool it can do so every time, as can records that
@@ -103,9 +105,10 @@ Those proofs suppose that one volume uses the chip at a time, and that the chip 
 **The format on the chip.**
 - A seal covers its whole block. A block that's wrong in any one byte, or is blank, never passes.
 - A mapping of any size decodes as it was encoded.
-- `mount` takes a sound copy with the highest number, from a block that the factory hasn't marked,
-  and fails with `no_table` only if there's none. It counts the table as saved just when a second
-  sound copy has that number. It never erases or programs.
+- `mount` takes a sound copy with the highest number, from a block that the factory hasn't marked.
+  It counts the table as saved just when a second sound copy has that number. If no copy is sound,
+  it fails with `table_lost` if the chip holds data, and otherwise with `no_table`. It never erases
+  or programs.
 - `read` and `read_into` return what's sealed with the block's own number, where the block is, and
   otherwise fail as `blank` or `damaged`. A `read_into` that fails leaves its buffer alone.
 
@@ -120,7 +123,8 @@ Those proofs suppose that one volume uses the chip at a time, and that the chip 
   and read back.
 - Before a save erases anything, it reads the copy that it means to keep.
 - While the table counts as saved, a write saves it again only if its block has moved.
-- `format` erases and programs nothing unless it has looked for a table and found none.
+- `format`, and the startup line above, erase and program nothing unless the chip has no sound table
+  and holds no data.
 
 **Failures.**
 - A write fails only for a bad block number or size, for a power cut, with `out_of_spares` when a

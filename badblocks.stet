@@ -14,14 +14,15 @@ must only panic explicitly
 
 part durability, proofs/write
 
-import ./flash { BlockSize, Flash, PowerCut }
+import ./flash { BlockCount, BlockSize, Flash, PowerCut }
 import ./internal/blocks { seal_size }
 import ./internal/mapping { Mapping, table_block_count }
 import ./internal/mirror { Mirror, has_room }
 import ./internal/snapshot { Snapshot, is_copy_of, may_leave, number_of }
 
 pub type Problem =
-  | no_table  // The chip was never formatted, or has lost both copies of its table.
+  | no_table    // The chip has no sound table, and holds no data either.
+  | table_lost  // The chip has no sound table, but holds data that might be recovered.
   | already_formatted
   | pool_too_large
   | no_such_block
@@ -35,6 +36,7 @@ Problem is Shown {
   fn text(self) -> Text {
     match self {
       :no_table => "the chip has no sound remapping table"
+      :table_lost => "the chip holds data, but has lost its remapping table"
       :already_formatted => "the chip is already formatted"
       :pool_too_large => "that many spares don't fit in this chip or its table"
       :no_such_block => "the volume has no such block"
@@ -65,6 +67,10 @@ pub fn format(spares: Size) -> Volume fails Problem | PowerCut uses flash.Flash 
   // It changes nothing unless it has looked for a table and found none.
   claim before Flash.erase(_) { mirror.load returned none }
   claim before Flash.program(_, _) { mirror.load returned none }
+
+  // Nor unless what it has read shows that there's no data to lose.
+  claim before Flash.erase(_) { has_seen_new_chip() }
+  claim before Flash.program(_, _) { has_seen_new_chip() }
 
   // From the rest, durability.stet proves what the chip then holds.
   claim never uses Flash except [
@@ -98,6 +104,7 @@ pub fn format(spares: Size) -> Volume fails Problem | PowerCut uses flash.Flash 
   // A second format would destroy the data, and forget which blocks have been retired.
   var image = new_buffer(geometry.block_size)
   if mirror.load(geometry.block_count, edit image) is not none { fail :already_formatted }
+  if holds_data(geometry.block_count, edit image) { fail :table_lost }
 
   var volume = Volume.of(Mapping.new(block_count, spares), Mirror.new(), image)
   for block in 0..block_count {
@@ -110,6 +117,12 @@ pub fn format(spares: Size) -> Volume fails Problem | PowerCut uses flash.Flash 
   volume
 }
 
+spec fn has_seen_new_chip() -> Bool {
+  every chip: Snapshot {
+    if chip.was_read() { chip.is_new() }
+  }
+}
+
 // All that has been programmed is copies of this mapping, which fills the chip.
 spec fn has_written_first_table(saved: Mapping, copies: Mirror) -> Bool {
   mirror.has_written_copies(saved, 0, copies.number)
@@ -120,16 +133,21 @@ spec fn has_written_first_table(saved: Mapping, copies: Mirror) -> Bool {
 pub fn mount() -> Volume fails Problem | PowerCut uses flash.Flash {
   claim Flash.erase never called and Flash.program never called
 
-  // If the chip has a sound copy, it takes the newest.
+  // If the chip has a sound copy, it takes the newest. If not, it says whether there's data.
   claim every chip: Snapshot {
     if chip.was_read() and not fails PowerCut(_) {
       if chip.has_table() {
         succeeds and result.mirror.has_chosen(result.mapping, chip, table_block_count)
+      } else if chip.holds_data() {
+        fails Problem.table_lost
       } else {
         fails Problem.no_table
       }
     }
   }
+
+  // It searches for data only if there's no table.
+  claim before holds_data(_, _) { mirror.load returned none }
 
   claim (fails PowerCut) == (Flash.read failed PowerCut or Flash.is_marked_bad failed PowerCut)
   claim if succeeds {
@@ -138,8 +156,43 @@ pub fn mount() -> Volume fails Problem | PowerCut uses flash.Flash {
 
   geometry = Flash.geometry()
   var image = new_buffer(geometry.block_size)
-  (copies, found) = mirror.load(geometry.block_count, edit image) else fail :no_table
+  (copies, found) = mirror.load(geometry.block_count, edit image) else {
+    fail if holds_data(geometry.block_count, edit image) { Problem.table_lost } else { :no_table }
+  }
+
   Volume.of(found, copies, image)
+}
+
+// With no table to say which blocks are in use, this has to try them all.
+fn holds_data(chip_blocks: BlockCount, edit image: [u8]) -> Bool {
+  require image.size >= seal_size
+  claim never uses Flash except [Flash.is_marked_bad, Flash.read]
+  claim (fails PowerCut) == (Flash.read failed PowerCut or Flash.is_marked_bad failed PowerCut)
+  claim every chip: Snapshot {
+    if succeeds and chip.was_read() and chip.contents.size == chip_blocks {
+      result == chip.holds_data()
+    }
+  }
+
+  for place in table_block_count..chip_blocks {
+    invariant every chip: Snapshot {
+      if chip.was_read() {
+        every seen in table_block_count..place { not chip.has_data_at(seen) }
+      }
+    }
+
+    if has_data_at(place, edit image) { return true }
+  }
+
+  false
+}
+
+fn has_data_at(place: Size, edit image: [u8]) -> Bool {
+  require image.size >= seal_size
+
+  if Flash.is_marked_bad(place) { return false }
+  Flash.read(place, edit image)
+  blocks.is_data(image)
 }
 
 fn new_buffer(size: BlockSize) -> List<u8> { List.filled(size, u8(0)) }

@@ -67,6 +67,14 @@ pub fn is_sealed(image: [u8], label: u32) -> Bool {
     and image.load_le32(checksum_at) == checksum.of(image[..checksum_at])
 }
 
+pub fn is_data(image: [u8]) -> Bool {
+  require image.size >= seal_size
+  claim result == has_data_seal(image)
+
+  label = image.load_le32(image.size - seal_size)
+  label < table_label and is_sealed(image, label)
+}
+
 pub spec fn is_blank(image: [u8]) -> Bool {
   every byte in image { byte == 0xff }
 }

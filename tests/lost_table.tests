@@ -1,9 +1,15 @@
 // Tells a chip that has lost its table from a new one.
 
 import badblocks { Problem, Volume, format, mount }
-import badblocks/flash { Flash }
-import badblocks/simulated { Chip }
+import random
+import badblocks/flash { Flash, Geometry, PowerCut }
+import badblocks/simulated { Chip, Defect, Faults }
 import ./helpers { meter_chip, record }
+
+with Flash = Chip.new(meter_chip)
+
+// A format reads every block, erases and reads each home, and writes two copies of the table.
+const format_operations = 64 + 46 * 2 + 2 * 3
 
 // As README.md shows.
 fn start_up() -> Volume {
@@ -28,8 +34,111 @@ fn chip_contents() -> List<List<u8>> {
   contents
 }
 
+fn expect_blank(volume: Volume) {
+  expect volume.block_count() == 46
+  for block in 0..46 { expect volume.read(block) fails :blank }
+}
+
 test "startup leaves a chip alone if it has data and no table" with Flash = chip_with_lost_table() {
   earlier = chip_contents()
-  _ = start_up() catch Problem(_) {}
+  expect start_up() fails :table_lost
+  expect mount() fails :table_lost
+  expect format(10) fails :table_lost
+  expect format(200) fails :pool_too_large
   expect chip_contents() == earlier
+}
+
+test "data that's only in a spare counts" {
+  var volume = format(10)
+  Flash.set_defect(15, :erase_fails)
+  volume.write(7, record(7, 512))
+  expect volume.physical_block(7) == 54
+  for block in [0, 1] { Flash.decay(block) }
+  expect mount() fails :table_lost
+}
+
+test "data that's only in a retired block counts" {
+  var volume = format(10)
+  volume.write(7, record(1, 512))
+  Flash.set_defect(15, :erase_fails)
+  volume.write(7, record(2, 512))
+  for block in [0, 1, 54] { Flash.decay(block) }
+  expect mount() fails :table_lost
+}
+
+test "a write counts in any block beyond the table's, unless it's marked or damaged" {
+  var volume = format(10), image = [u8(0); 520]
+  block = each(0, 45)
+  volume.write(block, List.filled(512, u8(each(0, 0xff))))
+  Flash.read(volume.physical_block(block), edit image)
+  for place in 0..64 {
+    var chip = Chip.new(meter_chip, seed: place)
+    with Flash = edit chip {
+      expect Flash.program(place, image)
+      if place < 8 { expect mount() fails :no_table } else { expect mount() fails :table_lost }
+    }
+
+    var marked = copy chip
+    marked.mark_bad(place)
+    with Flash = edit marked { expect mount() fails :no_table }
+    chip.decay(place)
+    with Flash = edit chip { expect mount() fails :no_table }
+  }
+}
+
+test "a chip that loses its table before any write counts as new" {
+  _ = format(10)
+  for block in [0, 1] { Flash.decay(block) }
+  expect mount() fails :no_table
+  expect_blank(format(10))
+}
+
+test "noise isn't data, and nor is a stray copy of a table" (seed: u8) {
+  var rng = random.new(seed), table = List.filled(520, u8(0))
+  with Flash = Chip.new(meter_chip) {
+    _ = format(10)
+    Flash.read(0, edit table)
+  }
+
+  expect Flash.program(20, each(rng.bytes(520), List.filled(520, u8(0)), table))
+  expect mount() fails :no_table
+  expect_blank(format(10))
+}
+
+test "with a sound table, mount reads only the table's blocks" {
+  _ = format(10)
+  Flash.cut_power_after(8)
+  _ = mount()
+}
+
+test "a cut in the search for data isn't taken for a new chip" with Flash = chip_with_lost_table() {
+  earlier = chip_contents()
+  for cut in 0..16 {
+    Flash.cut_power_after(cut)
+    expect start_up() fails PowerCut {}
+    Flash.cut_power_after(cut)
+    expect format(10) fails PowerCut {}
+  }
+
+  Flash.restore_power()
+  expect chip_contents() == earlier
+}
+
+test "startup gives blank blocks, wherever a first format was cut" {
+  seed = each(0..8)
+  for cut in 0..=format_operations {
+    with Flash = Chip.new(meter_chip, seed: seed * 1000 + cut) {
+      Flash.cut_power_after(cut)
+      if cut < format_operations { expect format(10) fails PowerCut {} } else { _ = format(10) }
+      Flash.restore_power()
+      expect_blank(start_up())
+    }
+  }
+}
+
+test "a first format that fails never leads to table_lost" (seed: u32) {
+  with Flash = Chip.new(meter_chip, Faults { arrives_bad: 0.1, glitches: 0.2 }, seed) {
+    _ = format(10) catch Problem(problem) { expect problem is :out_of_spares | :table_not_saved }
+    _ = mount() catch Problem(problem) { expect problem == :no_table }
+  }
 }

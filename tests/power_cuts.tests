@@ -91,7 +91,7 @@ test "two power cuts, at every pair of points, lose nothing that was acknowledge
 test "a format that's cut short leaves an empty volume, or a chip that can be formatted" (
   seed: u8,
 ) {
-  for cut in 0..30 {
+  for cut in 0..38 {
     with Flash = Chip.new(small_chip, seed: seed) {
       Flash.set_defect(9, :erase_fails)
       Flash.cut_power_after(cut)

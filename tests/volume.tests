@@ -97,9 +97,8 @@ test "a chip with more bad blocks than spares isn't formatted" {
   expect format(2).spares_left() == 0
 }
 
-test "formatting clears whatever the chip held" {
-  _ = filled_volume()
-  for block in [0, 1] { _ = Flash.erase(block) }
+test "formatting clears whatever noise the chip held" {
+  soil([8, 9, 10, 11])
   Flash.set_defect(8, :erase_ignored)
   var volume = format(4)
   expect volume.read(each(0..4)) fails :blank
