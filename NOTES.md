@@ -26,6 +26,7 @@
 5. Once a chip is formatted, it always has a sound table for startup to find.
 6. The table is rewritten only for a change of mapping, or to replace a copy that's missing.
 7. Starting up as README.md shows never erases a chip that holds my data.
+8. Once `reformat` has begun erasing, no volume that later mounts returns the data that I gave up.
 
 ## Other rules that a user would notice
 - One failed erase, program or read-back retires a block, even if the fault would have passed.
@@ -39,7 +40,8 @@
   stands in for them.
 - A copy of the table that decays while a volume is mounted is replaced only by the next save, or by
   the first write after a restart.
-- A chip with a sound table can't be formatted again, since that would forget its retired blocks.
+- A chip with a sound table can't be formatted or reformatted, since that would forget its retired
+  blocks.
 - A first format that fails or is cut short never leads to `table_lost`.
 - Without a sound table, `mount` and `format` may each read the whole chip. With one, they read only
   the table's blocks.

@@ -24,7 +24,9 @@ fn main() {
 That startup line never erases a chip that *holds data*, which means that some unmarked block beyond
 the table's has a finished, undamaged write in it, whether in a home, a spare or a retired block.
 If such a chip has no sound table, `mount` and `format` both fail with `table_lost` and change
-nothing, so that the data can be recovered on a bench.
+nothing, so that the data can be recovered on a bench. To give it up and use the chip again, call
+`reformat`. Once that has begun erasing, no volume returns the old data, even if it fails or is cut
+short.
 
 demo/main.stet is a parking meter that meets a bad block and a power cut. `stet run demo/main.stet`
 builds and runs it.
@@ -32,6 +34,7 @@ builds and runs it.
 | Call | What it does | Fails with |
 |-|-|-|
 | `format(spares)` | Makes an empty volume on a new chip | `pool_too_large`, `already_formatted`, `table_lost`, `out_of_spares`, `table_not_saved` |
+| `reformat(spares)` | The same, even on a chip that holds data and has lost its table | Those, except `table_lost` |
 | `mount()` | Opens a chip at startup, from the newest sound table | `no_table`, `table_lost` |
 | `volume.write(block, bytes)` | Replaces one whole block | `no_such_block`, `wrong_size`, `out_of_spares`, `table_not_saved` |
 | `volume.read(block)` | Returns one block | `no_such_block`, `blank`, `damaged` |

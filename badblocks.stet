@@ -62,15 +62,31 @@ pub unique type Volume {
 
 // Makes an empty volume on a new chip, with this many blocks set aside as spares. Blocks that have
 // arrived bad take theirs at once. If the power is cut, `mount` finds either the empty volume or no
-// table.
+// table. It refuses a chip that has a sound table or holds data.
 pub fn format(spares: Size) -> Volume fails Problem | PowerCut uses flash.Flash {
+  make_volume(spares, :keep)
+}
+
+// Like `format`, but it gives up the data on a chip that has lost its table. Once it has begun
+// erasing, no volume returns that data, even if it fails or is cut short.
+pub fn reformat(spares: Size) -> Volume fails Problem | PowerCut uses flash.Flash {
+  claim never fails Problem.table_lost
+
+  make_volume(spares, :give_up)
+}
+
+// What to do about data that no table leads to.
+internal type OldData = keep | give_up
+
+fn make_volume(spares: Size, old_data: OldData) -> Volume fails Problem | PowerCut {
   // It changes nothing unless it has looked for a table and found none.
   claim before Flash.erase(_) { mirror.load returned none }
   claim before Flash.program(_, _) { mirror.load returned none }
 
-  // Nor unless what it has read shows that there's no data to lose.
-  claim before Flash.erase(_) { has_seen_new_chip() }
-  claim before Flash.program(_, _) { has_seen_new_chip() }
+  // Nor unless what it has read shows that there's no data to keep.
+  claim before Flash.erase(_) { old_data is :give_up or has_seen_new_chip() }
+  claim before Flash.program(_, _) { old_data is :give_up or has_seen_new_chip() }
+  claim if fails Problem.table_lost { old_data is :keep and holds_data returned true }
 
   // From the rest, durability.stet proves what the chip then holds.
   claim never uses Flash except [
@@ -104,7 +120,7 @@ pub fn format(spares: Size) -> Volume fails Problem | PowerCut uses flash.Flash 
   // A second format would destroy the data, and forget which blocks have been retired.
   var image = new_buffer(geometry.block_size)
   if mirror.load(geometry.block_count, edit image) is not none { fail :already_formatted }
-  if holds_data(geometry.block_count, edit image) { fail :table_lost }
+  if old_data is :keep and holds_data(geometry.block_count, edit image) { fail :table_lost }
 
   var volume = Volume.of(Mapping.new(block_count, spares), Mirror.new(), image)
   for block in 0..block_count {
@@ -113,6 +129,7 @@ pub fn format(spares: Size) -> Volume fails Problem | PowerCut uses flash.Flash 
     if not volume.try_block(volume.mapping.find(block), :nothing) { volume.move(block, :nothing) }
   }
 
+  // The table goes last, so that it never leads to a block that still has old data.
   volume.save_table()
   volume
 }

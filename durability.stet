@@ -32,8 +32,12 @@ spec fn began_new(earlier: Snapshot, later: Snapshot) -> Bool {
   not earlier.has_table() and earlier.has_its_size() and earlier.may_become(later)
 }
 
-internal fn a_format_leaves_a_table(spares: Size, earlier: Snapshot, later: Snapshot) -> Volume
-    fails Problem | PowerCut uses flash.Flash {
+internal fn a_format_leaves_a_table(
+  spares: Size,
+  old_data: OldData,
+  earlier: Snapshot,
+  later: Snapshot,
+) -> Volume fails Problem | PowerCut uses flash.Flash {
   claim if succeeds and began_new(earlier, later) { result.is_in_step(later) } by {
     // Every sound copy is one of the format's own, and the last of those was read back.
     prove every at in 0..table_block_count {
@@ -44,7 +48,7 @@ internal fn a_format_leaves_a_table(spares: Size, earlier: Snapshot, later: Snap
     starts_in_step(result, later)
   }
 
-  format(spares)
+  make_volume(spares, old_data)
 }
 
 proof fn starts_in_step(volume: Volume, chip: Snapshot) {
@@ -63,8 +67,12 @@ proof fn starts_in_step(volume: Volume, chip: Snapshot) {
 }
 
 // If a format fails or is cut short, any table that it leaves is one that a restart can go on from.
-internal fn a_failed_format_is_harmless(spares: Size, earlier: Snapshot, later: Snapshot) -> Volume
-    fails Problem | PowerCut uses flash.Flash {
+internal fn a_failed_format_is_harmless(
+  spares: Size,
+  old_data: OldData,
+  earlier: Snapshot,
+  later: Snapshot,
+) -> Volume fails Problem | PowerCut uses flash.Flash {
   claim if fails and began_new(earlier, later) and later.has_table() { later.is_formatted() } by {
     prove every at in 0..table_block_count {
       if later.is_sound(at) { Flash.program(at, later.at(at)) called }
@@ -79,7 +87,7 @@ internal fn a_failed_format_is_harmless(spares: Size, earlier: Snapshot, later: 
     }
   }
 
-  format(spares)
+  make_volume(spares, old_data)
 }
 
 // This is README.md's startup line. It erases and programs nothing until its reads have ruled out

@@ -1,6 +1,6 @@
 // Tells a chip that has lost its table from a new one.
 
-import badblocks { Problem, Volume, format, mount }
+import badblocks { Problem, Volume, format, mount, reformat }
 import random
 import badblocks/flash { Flash, Geometry, PowerCut }
 import badblocks/simulated { Chip, Defect, Faults }
@@ -10,6 +10,9 @@ with Flash = Chip.new(meter_chip)
 
 // A format reads every block, erases and reads each home, and writes two copies of the table.
 const format_operations = 64 + 46 * 2 + 2 * 3
+
+// A reformat doesn't look beyond the table's blocks for data.
+const reformat_operations = format_operations - 56
 
 // As README.md shows.
 fn start_up() -> Volume {
@@ -140,5 +143,68 @@ test "a first format that fails never leads to table_lost" (seed: u32) {
   with Flash = Chip.new(meter_chip, Faults { arrives_bad: 0.1, glitches: 0.2 }, seed) {
     _ = format(10) catch Problem(problem) { expect problem is :out_of_spares | :table_not_saved }
     _ = mount() catch Problem(problem) { expect problem == :no_table }
+  }
+}
+
+test "reformat gives up the data, but only once" with Flash = chip_with_lost_table() {
+  expect reformat(200) fails :pool_too_large
+  expect mount() fails :table_lost
+  var volume = reformat(10)
+  expect_blank(volume)
+  expect volume.spares_left() == 10
+
+  volume = mount()
+  volume.write(7, record(8, 512))
+  expect reformat(10) fails :already_formatted
+  expect volume.read(7) == record(8, 512) and mount().read(7) == record(8, 512)
+}
+
+test "reformat works on a new chip too" { expect_blank(reformat(10)) }
+
+test "a reformat that's cut at any point leaves blank blocks, or can be done again" {
+  seed = each(0..8)
+  for cut in 0..=reformat_operations {
+    with Flash = chip_with_lost_table(seed * 1000 + cut) {
+      Flash.cut_power_after(cut)
+      if cut < reformat_operations {
+        expect reformat(10) fails PowerCut {}
+      } else {
+        _ = reformat(10)
+      }
+
+      Flash.restore_power()
+      volume = mount() catch Problem(problem) {
+        expect problem is :table_lost | :no_table
+        reformat(10)
+      }
+
+      expect_blank(volume)
+    }
+  }
+}
+
+// The old data is in homes, spares and retired blocks, and the new pool may have another size.
+test "no volume returns the old data, however a reformat ends" (seed: u32) {
+  var rng = random.new(seed)
+  with Flash = Chip.new(Geometry { block_count: 24, block_size: 64 }, seed: seed) {
+    var volume = format(8)
+    for value in 0..24 {
+      if rng.below(6) == 0 { Flash.set_defect(rng.between(8, 23), rng.choice(Defect.all)) }
+      volume.write(value % 8, record(value)) catch :out_of_spares {}
+    }
+
+    for block in [0, 1] { Flash.decay(block) }
+    for block in 0..rng.below(9) { Flash.set_defect(block, rng.choice(Defect.all)) }
+    for _ in 0..4 {
+      Flash.cut_power_after(rng.below(80))
+      _ = reformat(rng.below(9)) catch _ {}
+      Flash.restore_power()
+      volume = mount() catch Problem(problem) {
+        expect problem is :table_lost | :no_table
+        continue
+      }
+
+      for block in 0..volume.block_count() { expect volume.read(block) fails :blank }
+    }
   }
 }

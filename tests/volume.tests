@@ -1,4 +1,4 @@
-import badblocks { Volume, format, mount }
+import badblocks { Volume, format, mount, reformat }
 import badblocks/flash { Flash, Geometry }
 import badblocks/simulated { Chip, Defect }
 import ./helpers { record, small_chip }
@@ -101,6 +101,14 @@ test "formatting clears whatever noise the chip held" {
   soil([8, 9, 10, 11])
   Flash.set_defect(8, :erase_ignored)
   var volume = format(4)
+  expect volume.read(each(0..4)) fails :blank
+}
+
+test "reformatting clears whatever the chip held" {
+  _ = filled_volume()
+  for block in [0, 1] { _ = Flash.erase(block) }
+  Flash.set_defect(8, :erase_ignored)
+  var volume = reformat(4)
   expect volume.read(each(0..4)) fails :blank
 }
 
