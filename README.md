@@ -128,6 +128,10 @@ Those proofs suppose that one volume uses the chip at a time, and that the chip 
 - While the table counts as saved, a write saves it again only if its block has moved.
 - `format`, and the startup line above, erase and program nothing unless the chip has no sound table
   and holds no data.
+- `reformat` erases and programs nothing unless it has looked for a table and found none, and never
+  fails with `table_lost`.
+- Neither call saves a table until every block that it leads to has been erased and read back blank.
+  They program nothing but that table.
 
 **Failures.**
 - A write fails only for a bad block number or size, for a power cut, with `out_of_spares` when a
@@ -144,8 +148,9 @@ Those proofs suppose that one volume uses the chip at a time, and that the chip 
   that decayed data reads as `damaged` when more than one byte is wrong.
 - That a half-erased block reads as `damaged` when its records carry checksums of their own, of 20
   common kinds.
-- That a format succeeds on a chip that's good enough, replaces the blocks that arrived bad, and
-  leaves every block blank.
+- That a format succeeds on a chip that's good enough, and replaces the blocks that arrived bad.
+- That its blocks are still blank when a volume reads them, so that old data never comes back after
+  a `reformat`, and that a first format that fails never leads to `table_lost`.
 - That a marked block is never erased or programmed, that a spare is passed over only if it's bad,
   and that a retired table block stays retired after a restart.
 - That the simulated chip does what the proofs suppose (badblocks.tests). Nothing checks that of

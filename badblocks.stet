@@ -88,6 +88,9 @@ fn make_volume(spares: Size, old_data: OldData) -> Volume fails Problem | PowerC
   claim before Flash.program(_, _) { old_data is :give_up or has_seen_new_chip() }
   claim if fails Problem.table_lost { old_data is :keep and holds_data returned true }
 
+  // No table is saved until every block that it leads to has been erased, and read back blank.
+  claim before Mirror.save(_, saved, _, _) { has_erased(saved, saved.block_count()) }
+
   // From the rest, durability.stet proves what the chip then holds.
   claim never uses Flash except [
     blocks.write,
@@ -125,6 +128,7 @@ fn make_volume(spares: Size, old_data: OldData) -> Volume fails Problem | PowerC
   var volume = Volume.of(Mapping.new(block_count, spares), Mirror.new(), image)
   for block in 0..block_count {
     invariant Flash.program never called
+    invariant has_erased(volume.mapping, block)
 
     if not volume.try_block(volume.mapping.find(block), :nothing) { volume.move(block, :nothing) }
   }
@@ -137,6 +141,13 @@ fn make_volume(spares: Size, old_data: OldData) -> Volume fails Problem | PowerC
 spec fn has_seen_new_chip() -> Bool {
   every chip: Snapshot {
     if chip.was_read() { chip.is_new() }
+  }
+}
+
+// Where this mapping has each of its first `count` blocks, an erase has been checked.
+spec fn has_erased(current: Mapping, count: Int) -> Bool {
+  every block in 0..count {
+    current.place_of(block) is some(place) and blocks.erase(place) returned true
   }
 }
 
