@@ -1,6 +1,10 @@
 # Notes
 
 ## Open questions about the spec
+- **Should `reformat` program zeros over data that won't erase?** Taken as no, since the layer never
+  programs a block that it couldn't erase. That data can come back, against rule 8, only if a cut
+  erase also restores just the decayed bits of an old table, which is taken as a checksum fooled by
+  chance.
 - **What should startup do once every current copy of the table is lost?** The spec has it take the
   newest sound one, and it does, even if that's an old table in a block that was retired because it
   wouldn't erase. Blocks that have moved since can then return replaced data without an error.
@@ -42,6 +46,9 @@
   the first write after a restart.
 - A chip with a sound table can't be formatted or reformatted, since that would forget its retired
   blocks.
+- `reformat` also erases the spares that aren't blank. Data in a block that won't erase stays on the
+  chip, and still leads to `table_lost` if the new table is lost too.
+- `reformat` forgets which blocks were retired, and tries them again.
 - A first format that fails or is cut short never leads to `table_lost`.
 - Without a sound table, `mount` and `format` may each read the whole chip. With one, they read only
   the table's blocks.

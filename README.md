@@ -79,7 +79,9 @@ Two things can make a read return wrong data without failing:
 - **Damage that gets past the checksum.** It has 32 bits, so damage to more than one byte passes by
   chance about once in 2^32 times. That's the same for records that carry a common checksum of their
   own, wherever they start. Data that's built to fool it can do so every time, as can records that
-  you check with the layer's own polynomial. It's no defense against tampering.
+  you check with the layer's own polynomial. It's no defense against tampering. A cut erase could
+  also, by a like chance, undo just the decay in a lost copy of the table. If that's in a
+  `reformat`, the old table leads to blank blocks, apart from any that wouldn't erase.
 
 ## Speed
 Finding a block is one array lookup. An ordinary write is one erase, one program and one read, and

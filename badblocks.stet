@@ -123,7 +123,10 @@ fn make_volume(spares: Size, old_data: OldData) -> Volume fails Problem | PowerC
   // A second format would destroy the data, and forget which blocks have been retired.
   var image = new_buffer(geometry.block_size)
   if mirror.load(geometry.block_count, edit image) is not none { fail :already_formatted }
-  if old_data is :keep and holds_data(geometry.block_count, edit image) { fail :table_lost }
+  match old_data {
+    :keep => if holds_data(geometry.block_count, edit image) { fail :table_lost }
+    :give_up => clear_pool(table_block_count + block_count, geometry.block_count, edit image)
+  }
 
   var volume = Volume.of(Mapping.new(block_count, spares), Mirror.new(), image)
   for block in 0..block_count {
@@ -136,6 +139,16 @@ fn make_volume(spares: Size, old_data: OldData) -> Volume fails Problem | PowerC
   // The table goes last, so that it never leads to a block that still has old data.
   volume.save_table()
   volume
+}
+
+// Erases the spares that aren't blank. The new table won't lead to them, but an old one would, and
+// a cut erase can mend a copy that has decayed. A spare that fails here is tried again when needed.
+fn clear_pool(first_spare: Size, chip_blocks: BlockCount, edit image: [u8]) {
+  for place in first_spare..chip_blocks {
+    if Flash.is_marked_bad(place) { continue }
+    Flash.read(place, edit image)
+    if not blocks.is_erased(image) { _ = blocks.erase(place, edit image) }
+  }
 }
 
 spec fn has_seen_new_chip() -> Bool {
@@ -209,18 +222,12 @@ fn holds_data(chip_blocks: BlockCount, edit image: [u8]) -> Bool {
       }
     }
 
-    if has_data_at(place, edit image) { return true }
+    if Flash.is_marked_bad(place) { continue }
+    Flash.read(place, edit image)
+    if blocks.is_data(image) { return true }
   }
 
   false
-}
-
-fn has_data_at(place: Size, edit image: [u8]) -> Bool {
-  require image.size >= seal_size
-
-  if Flash.is_marked_bad(place) { return false }
-  Flash.read(place, edit image)
-  blocks.is_data(image)
 }
 
 fn new_buffer(size: BlockSize) -> List<u8> { List.filled(size, u8(0)) }

@@ -11,8 +11,8 @@ with Flash = Chip.new(meter_chip)
 // A format reads every block, erases and reads each home, and writes two copies of the table.
 const format_operations = 64 + 46 * 2 + 2 * 3
 
-// A reformat doesn't look beyond the table's blocks for data.
-const reformat_operations = format_operations - 56
+// A reformat doesn't read the homes before it erases them.
+const reformat_operations = format_operations - 46
 
 // As README.md shows.
 fn start_up() -> Volume {
@@ -207,4 +207,41 @@ test "no volume returns the old data, however a reformat ends" (seed: u32) {
       for block in 0..volume.block_count() { expect volume.read(block) fails :blank }
     }
   }
+}
+
+// A cut erase may leave any part of its work done, even just the bit that had decayed.
+test "an old table that a cut reformat happens to mend leads to no data" {
+  var volume = format(10), table = [u8(0); 520], stray = [u8(0xff); 520]
+  volume.write(3, record(3, 512))
+  for place in [15, 54] { Flash.set_defect(place, :erase_fails) }
+  volume.write(7, record(7, 512))
+  expect volume.physical_block(7) == 55
+  for place in [15, 54] { Flash.set_defect(place, none) }
+  Flash.read(0, edit table)
+  stray[500] = 0xfe
+  expect Flash.program(0, stray) and Flash.program(1, stray)
+
+  erases = Flash.erase_count(0)
+  var cut = 0
+  while Flash.erase_count(0) == erases {
+    Flash.cut_power_after(cut)
+    expect reformat(10) fails PowerCut {}
+    cut += 1
+  }
+
+  Flash.restore_power()
+  expect Flash.erase(0) and Flash.program(0, table)
+  expect_blank(mount())
+}
+
+test "data that was given up in the pool doesn't count later" {
+  var volume = format(10)
+  Flash.set_defect(15, :erase_fails)
+  Flash.mark_bad(54)
+  volume.write(7, record(7, 512))
+  Flash.set_defect(15, none)
+  for block in [0, 1] { Flash.decay(block) }
+  expect reformat(10).spares_left() == 10
+  for block in [0, 1] { Flash.decay(block) }
+  expect mount() fails :no_table
 }
