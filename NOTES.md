@@ -5,19 +5,6 @@
   programs a block that it couldn't erase. That data can come back, against rule 8, only if a cut
   erase also restores just the decayed bits of an old table, which is taken as a checksum fooled by
   chance.
-- **What should startup do once every current copy of the table is lost?** The spec has it take the
-  newest sound one, and it does, even if that's an old table in a block that was retired because it
-  wouldn't erase. Blocks that have moved since can then return replaced data without an error.
-  Trying to zero a table block as it's retired would make that rarer.
-- **Does one saved copy count as a saved table?** Taken as no. A write is acknowledged only while
-  both copies hold the current mapping. A volume that can't get back to two copies refuses every
-  write, and can still be read.
-- **May a lost copy be replaced, if the table is rewritten "only when a mapping changes"?** Taken
-  as yes, since it's also to be kept in two copies. Startup never writes. If it finds just one
-  current copy, as after a power cut in mid-save, the next write saves the table first.
-- **What does a failed write leave in its own block?** The spec only protects the others. Blocks
-  are rewritten in place, so that the table can stay as it is, and the old contents may be gone.
-  It's treated like a write that a power cut interrupted.
 
 ## Rules that must always hold
 1. What I was told is written reads back as I wrote it, whenever the power is cut, until I write
@@ -33,6 +20,13 @@
 8. Once `reformat` has begun erasing, no volume that later mounts returns the data that I gave up.
 
 ## Other rules that a user would notice
+- When every current copy of the table is lost, startup takes the newest sound one, even an old one
+  in a retired block.
+- One saved copy isn't a saved table. A write is acknowledged only while both copies hold the
+  current mapping. A volume that can't get back to two refuses every write, and can still be read.
+- Startup never replaces a missing copy. If it finds just one current copy, as after a power cut in
+  mid-save, the next write saves the table first, though no mapping has changed.
+- A write that fails may spoil its own block, like one that a power cut interrupts.
 - One failed erase, program or read-back retires a block, even if the fault would have passed.
 - With no spare left, a failing block stays mapped, and each later write tries it again. Writes to
   sound blocks still work.
