@@ -150,7 +150,8 @@ Those proofs suppose that one volume uses the chip at a time, and that the chip 
   that decayed data reads as `damaged` when more than one byte is wrong.
 - That a half-erased block reads as `damaged` when its records carry checksums of their own, of 20
   common kinds.
-- That a format succeeds on a chip that's good enough, and replaces the blocks that arrived bad.
+- That a format succeeds on a chip that's good enough, and replaces the blocks that arrived bad, and
+  that `table_lost` is the problem that it gives for a chip with data.
 - That its blocks are still blank when a volume reads them, so that old data never comes back after
   a `reformat`, and that a first format that fails never leads to `table_lost`.
 - That a marked block is never erased or programmed, that a spare is passed over only if it's bad,

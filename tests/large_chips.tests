@@ -1,6 +1,6 @@
 // Tries what the small chip can't show: large blocks, large block numbers and large pools.
 
-import badblocks { format, mount }
+import badblocks { format, mount, reformat }
 import badblocks/flash { Flash, Geometry }
 import badblocks/simulated { Chip }
 import ./helpers { record }
@@ -58,6 +58,19 @@ test "formatting reaches the last block of a large chip" with Flash = Chip.new(m
   volume = format(4)
   expect volume.physical_block(volume.block_count() - 1) == last_home + 1
   expect volume.read(volume.block_count() - 2) fails :blank
+}
+
+test "data in the last block of a large chip is found, and can be given up" {
+  with Flash = Chip.new(many_blocks) {
+    var volume = format(0)
+    last = volume.block_count() - 1
+    volume.write(last, record(1))
+    for block in [0, 1] { Flash.decay(block) }
+    expect mount() fails :table_lost
+    expect reformat(each(0, 4)).block_count() > 65_536
+    for block in [0, 1] { Flash.decay(block) }
+    expect mount() fails :no_table
+  }
 }
 
 // The sizes are those that the README gives.
