@@ -199,6 +199,7 @@ proof fn adds_no_garbage(
     }
   }
 
+  // The volume's own mapping leads to nothing new.
   prove if later.leads_to(volume.mapping, other, found) {
     earlier.leads_to(was.mapping, other, found)
   }
