@@ -1,14 +1,11 @@
 # Notes
 
 ## Open questions about the spec
-- **Should `reformat` program zeros over data that won't erase?** Taken as no, since the layer never
-  programs a block that it couldn't erase. That data can come back, against rule 8, only if a cut
-  erase also restores just the decayed bits of an old table, which is taken as a checksum fooled by
-  chance.
+None.
 
 ## Rules that must always hold
 1. What I was told is written reads back as I wrote it, whenever the power is cut, until I write
-   that block again.
+   or update that block again.
 2. A write that fails or is cut short harms no other block, and its own block never passes off
    garbage as my data, even if my records carry a common checksum of their own.
 3. No two of my blocks ever share a physical block, and none shares one with the table.
@@ -17,7 +14,16 @@
 5. Once a chip is formatted, it always has a sound table for startup to find.
 6. The table is rewritten only for a change of mapping, or to replace a copy that's missing.
 7. Starting up as README.md shows never erases a chip that holds my data.
-8. Once `reformat` has begun erasing, no volume that later mounts returns the data that I gave up.
+8. Once `reformat` has begun erasing, no volume that later mounts returns the data that I gave up,
+   including an unfinished update's. README.md gives the one limit to that.
+9. `reformat` never programs a block that won't erase.
+10. Whenever the power is cut and whichever blocks fail, an update is never seen half done, and
+    never spoils a block. One that fails or is cut short needn't survive decay as well.
+11. Whichever outcome of an update a restart shows then stays, until I change those blocks.
+12. What I was told is written, by a write or an update, is never undone by an earlier update that
+    didn't finish.
+13. An update harms no block that it doesn't name.
+14. Mounting and reading never erase or program.
 
 ## Other rules that a user would notice
 - When every current copy of the table is lost, startup takes the newest sound one, even an old one
@@ -45,7 +51,16 @@
 - `reformat` forgets which blocks were retired, and tries them again.
 - A first format that fails or is cut short never leads to `table_lost`.
 - Without a sound table, `mount` and `format` may each read the whole chip. With one, they read only
-  the table's blocks.
-- `pool_too_large` comes before `already_formatted` and `table_lost`.
+  the table's blocks, and `mount` reads one more if the update limit is above 0.
+- `too_many_blocks` comes first, then `pool_too_large`, and then `already_formatted` and
+  `table_lost`.
 - A format that fails with `table_not_saved` may leave one copy. The chip then mounts as an empty
   volume, whose writes fail until a second copy can be saved.
+- An unfinished update is finished by the next update that isn't empty or refused, or by a write to
+  one of its blocks. Other writes leave it alone.
+- If a volume shows an unfinished update as old, finishing it keeps it old, even if a restart would
+  have shown it as new.
+- An update is acknowledged only once nothing is left to finish. So one that fails may read as new.
+- `physical_block` gives a block's own place, even while an unfinished update has its contents.
+- The contents of a finished update stay in the blocks set aside until later updates replace them,
+  and count as data for `table_lost`.
