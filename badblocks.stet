@@ -64,6 +64,10 @@ pub unique type Volume {
 // arrived bad take theirs at once. If the power is cut, `mount` finds either the empty volume or no
 // table. It refuses a chip that has a sound table or holds data.
 pub fn format(spares: Size) -> Volume fails Problem | PowerCut uses flash.Flash {
+  // It changes nothing until its reads have ruled out every chip that has a table or holds data.
+  claim before Flash.erase(_) { has_seen_new_chip() }
+  claim before Flash.program(_, _) { has_seen_new_chip() }
+
   make_volume(spares, :keep)
 }
 
