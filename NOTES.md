@@ -48,6 +48,8 @@ None.
   blocks.
 - `reformat` also erases the spares that aren't blank. Data in a block that won't erase stays on the
   chip, and still leads to `table_lost` if the new table is lost too.
+- A table block whose erase is reported as done is programmed, even by `reformat`. If the erase was
+  ignored, the read-back finds that out.
 - `reformat` forgets which blocks were retired, and tries them again.
 - A first format that fails or is cut short never leads to `table_lost`.
 - Without a sound table, `mount` and `format` may each read the whole chip. With one, they read only

@@ -26,7 +26,8 @@ the table's has a finished, undamaged write in it, whether in a home, a spare or
 If such a chip has no sound table, `mount` and `format` both fail with `table_lost` and change
 nothing, so that the data can be recovered on a bench. To give it up and use the chip again, call
 `reformat`. Once that has begun erasing, no volume returns the old data, even if it fails or is cut
-short.
+short. It never programs a block that won't erase, so data in such a block stays on the chip. That
+data could come back only if a cut erase also undid just the decay in a lost copy of the table.
 
 demo/main.stet is a parking meter that meets a bad block and a power cut. `stet run demo/main.stet`
 builds and runs it.

@@ -75,6 +75,10 @@ pub fn format(spares: Size) -> Volume fails Problem | PowerCut uses flash.Flash 
 // erasing, no volume returns that data, even if it fails or is cut short.
 pub fn reformat(spares: Size) -> Volume fails Problem | PowerCut uses flash.Flash {
   claim never fails Problem.table_lost
+  claim before Flash.erase(_) { mirror.load returned none }
+
+  // It programs nothing beyond the table's blocks, so never a block of data that won't erase.
+  claim before Flash.program(target, _) { mirror.load returned none and target < table_block_count }
 
   make_volume(spares, :give_up)
 }
@@ -94,6 +98,7 @@ fn make_volume(spares: Size, old_data: OldData) -> Volume fails Problem | PowerC
 
   // No table is saved until every block that it leads to has been erased, and read back blank.
   claim before Mirror.save(_, saved, _, _) { has_erased(saved, saved.block_count()) }
+  claim before Flash.program(target, _) { target < table_block_count }
 
   // From the rest, durability.stet proves what the chip then holds.
   claim never uses Flash except [

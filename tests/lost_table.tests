@@ -245,3 +245,11 @@ test "data that was given up in the pool doesn't count later" {
   for block in [0, 1] { Flash.decay(block) }
   expect mount() fails :no_table
 }
+
+test "reformat never programs a block that won't erase" with Flash = chip_with_lost_table() {
+  earlier = chip_contents()
+  Flash.set_defect(0, :erase_fails)
+  Flash.set_defect(15, each(Defect.erase_fails, :erase_ignored))
+  expect_blank(reformat(10))
+  expect chip_contents()[0] == earlier[0] and chip_contents()[15] == earlier[15]
+}
