@@ -16,7 +16,7 @@ part durability, proofs/write
 
 import ./flash { BlockCount, BlockSize, Flash, PowerCut }
 import ./internal/blocks { seal_size }
-import ./internal/mapping { Mapping, table_block_count }
+import ./internal/mapping { Mapping, UpdateLimit, journal_size, table_block_count }
 import ./internal/mirror { Mirror, has_room }
 import ./internal/snapshot { Snapshot, is_copy_of, may_leave, number_of }
 
@@ -31,6 +31,7 @@ pub type Problem =
   | damaged  // A write to the block didn't finish, or its contents have decayed.
   | out_of_spares
   | table_not_saved
+  | too_many_blocks  // An update is over the volume's limit, or a format asks for a limit above 8.
 
 Problem is Shown {
   fn text(self) -> Text {
@@ -45,6 +46,7 @@ Problem is Shown {
       :damaged => "the block is unfinished or damaged"
       :out_of_spares => "a block failed, and no good spare is left"
       :table_not_saved => "the remapping table can't be saved in two copies"
+      :too_many_blocks => "that's more blocks than an update can have"
     }
   }
 }
@@ -63,30 +65,36 @@ pub unique type Volume {
 // Makes an empty volume on a new chip, with this many blocks set aside as spares. Blocks that have
 // arrived bad take theirs at once. If the power is cut, `mount` finds either the empty volume or no
 // table. It refuses a chip that has a sound table or holds data.
-pub fn format(spares: Size) -> Volume fails Problem | PowerCut uses flash.Flash {
+//
+// `update_limit` is the most blocks in one update, up to 8. A limit above 0 costs the volume that
+// many blocks, and one more.
+pub fn format(spares: Size, update_limit: Size = 0) -> Volume fails Problem | PowerCut
+    uses flash.Flash {
   // It changes nothing until its reads have ruled out every chip that has a table or holds data.
   claim before Flash.erase(_) { has_seen_new_chip() }
   claim before Flash.program(_, _) { has_seen_new_chip() }
 
-  make_volume(spares, :keep)
+  make_volume(spares, update_limit, :keep)
 }
 
 // Like `format`, but it gives up the data on a chip that has lost its table. Once it has begun
 // erasing, no volume returns that data, even if it fails or is cut short.
-pub fn reformat(spares: Size) -> Volume fails Problem | PowerCut uses flash.Flash {
+pub fn reformat(spares: Size, update_limit: Size = 0) -> Volume fails Problem | PowerCut
+    uses flash.Flash {
   claim never fails Problem.table_lost
   claim before Flash.erase(_) { mirror.load returned none }
 
   // It programs nothing beyond the table's blocks, so never a block of data that won't erase.
   claim before Flash.program(target, _) { mirror.load returned none and target < table_block_count }
 
-  make_volume(spares, :give_up)
+  make_volume(spares, update_limit, :give_up)
 }
 
 // What to do about data that no table leads to.
 internal type OldData = keep | give_up
 
-fn make_volume(spares: Size, old_data: OldData) -> Volume fails Problem | PowerCut {
+fn make_volume(spares: Size, update_limit: Size, old_data: OldData) -> Volume
+    fails Problem | PowerCut {
   // It changes nothing unless it has looked for a table and found none.
   claim before Flash.erase(_) { mirror.load returned none }
   claim before Flash.program(_, _) { mirror.load returned none }
@@ -115,19 +123,25 @@ fn make_volume(spares: Size, old_data: OldData) -> Volume fails Problem | PowerC
       or any Mirror.save(left, saved, _, _) failed _ { has_written_first_table(saved, left) }
   }
 
+  claim (fails Problem.too_many_blocks) == (update_limit > 8)
   claim if succeeds {
-    result.mirror.is_complete
+    set_aside = if update_limit == 0 { 0 } else { update_limit + 1 }
+    result.update_limit() == update_limit
+      and result.mirror.is_complete
       and result.mirror.has_checked_newest()
       and has_written_first_table(result.mapping, result.mirror)
       and any Flash.geometry() returned geometry {
-        result.block_count() == geometry.block_count - 8 - spares
+        result.block_count() + set_aside == geometry.block_count - 8 - spares
           and result.block_size() == geometry.block_size - 8
       }
   }
 
+  limit = UpdateLimit.of(update_limit) else fail :too_many_blocks
   geometry = Flash.geometry()
   block_count = geometry.block_count - table_block_count - spares
-  if block_count < 1 or spares > mirror.most_spares(geometry.block_size) { fail :pool_too_large }
+  if block_count <= journal_size(limit) or spares > mirror.most_spares(geometry.block_size) {
+    fail :pool_too_large
+  }
 
   // A second format would destroy the data, and forget which blocks have been retired.
   var image = new_buffer(geometry.block_size)
@@ -137,7 +151,7 @@ fn make_volume(spares: Size, old_data: OldData) -> Volume fails Problem | PowerC
     :give_up => clear_pool(table_block_count + block_count, geometry.block_count, edit image)
   }
 
-  var volume = Volume.of(Mapping.new(block_count, spares), Mirror.new(), image)
+  var volume = Volume.of(Mapping.new(block_count, spares, limit), Mirror.new(), image)
   for block in 0..block_count {
     invariant Flash.program never called
     invariant has_erased(volume.mapping, block)
@@ -248,8 +262,11 @@ fn Volume.of(take mapping: Mapping, take mirror: Mirror, take image: List<u8>) -
 }
 
 // Blocks are numbered from 0. Neither their count nor their size ever changes.
-pub fn Volume.block_count(self) -> Size { @mapping.block_count() }
+pub fn Volume.block_count(self) -> Size { @mapping.user_blocks() }
 pub fn Volume.block_size(self) -> Size { @image.size - seal_size }
+
+// The most blocks in one update, as it was formatted.
+pub fn Volume.update_limit(self) -> Size { @mapping.update_limit }
 
 // The spares that haven't been tried. Some may turn out to be bad.
 pub fn Volume.spares_left(self) -> Size { @mapping.spares_left() }
@@ -487,7 +504,7 @@ type Contents = nothing | image
 
 // Moves a block to the first spare that takes its contents, and discards the spares that don't.
 fn Volume.move(edit self, block: Size, contents: Contents) {
-  require block < @block_count()
+  require block < @mapping.block_count()
   claim terminates
   claim before Mapping.discard_spare(_) { last Volume.try_block(_, _, _) returned false }
   claim (old self).has_only_tried_spares()

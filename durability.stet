@@ -34,6 +34,7 @@ spec fn began_new(earlier: Snapshot, later: Snapshot) -> Bool {
 
 internal fn a_format_leaves_a_table(
   spares: Size,
+  update_limit: Size,
   old_data: OldData,
   earlier: Snapshot,
   later: Snapshot,
@@ -48,7 +49,7 @@ internal fn a_format_leaves_a_table(
     starts_in_step(result, later)
   }
 
-  make_volume(spares, old_data)
+  make_volume(spares, update_limit, old_data)
 }
 
 proof fn starts_in_step(volume: Volume, chip: Snapshot) {
@@ -69,6 +70,7 @@ proof fn starts_in_step(volume: Volume, chip: Snapshot) {
 // If a format fails or is cut short, any table that it leaves is one that a restart can go on from.
 internal fn a_failed_format_is_harmless(
   spares: Size,
+  update_limit: Size,
   old_data: OldData,
   earlier: Snapshot,
   later: Snapshot,
@@ -87,13 +89,13 @@ internal fn a_failed_format_is_harmless(
     }
   }
 
-  make_volume(spares, old_data)
+  make_volume(spares, update_limit, old_data)
 }
 
 // This is README.md's startup line. It erases and programs nothing until its reads have ruled out
 // every chip that has a table or holds data.
-internal fn startup_erases_no_data(spares: Size, chip: Snapshot) -> Volume fails Problem | PowerCut
-    uses flash.Flash {
+internal fn startup_erases_no_data(spares: Size, update_limit: Size, chip: Snapshot) -> Volume
+    fails Problem | PowerCut uses flash.Flash {
   claim before Flash.erase(_) {
     if chip.was_read() { chip.is_new() }
   }
@@ -102,7 +104,7 @@ internal fn startup_erases_no_data(spares: Size, chip: Snapshot) -> Volume fails
     if chip.was_read() { chip.is_new() }
   }
 
-  mount() catch Problem.no_table { format(spares) }
+  mount() catch Problem.no_table { format(spares, update_limit) }
 }
 
 internal fn a_write_keeps_data(

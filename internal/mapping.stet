@@ -4,6 +4,8 @@
 //   home blocks   one for each logical block, in order
 //   spares        handed out in order, and never taken back
 //
+// With an update limit, the last logical blocks are the journal's, and the rest are the user's.
+//
 // Only the spares' owners are saved, and a logical block lives in the last spare that it owns. A
 // spare has one owner, so no saved table can make two logical blocks share a physical one.
 
@@ -19,11 +21,29 @@ const nobody: u32 = 0xffff_ffff
 // then the owner of each used spare. Each is 4 bytes.
 const counts_size = 12
 
+// No table has room for this many spares, so the bits above their count hold the update limit. A
+// version that knows nothing of updates then refuses the table, and doesn't ignore the journal.
+const limit_unit = 1 << 28
+
+pub const highest_update_limit = 8
+
+pub type UpdateLimit = Int where 0 <= it <= highest_update_limit
+pub type SpareCount = Int where 0 <= it < limit_unit
+
+// The journal has a slot for each block of an update, and one block for its record.
+pub fn journal_size(limit: UpdateLimit) -> Size {
+  if limit == 0 { 0 } else { limit + 1 }
+}
+
 pub type Mapping {
-  pub readonly spare_count: BlockCount,
+  pub readonly spare_count: SpareCount,
+  pub readonly update_limit: UpdateLimit,
   owners: List<u32>,  // For each spare that's been used.
   places: List<u32>,  // For each logical block, its physical one.
-} where owners.size <= spare_count, table_block_count + places.size + spare_count <= 1 << 31
+}
+  where owners.size <= spare_count,
+    table_block_count + places.size + spare_count <= 1 << 31,
+    journal_size(update_limit) <= places.size
   // Each block is at home, or in a spare that it owns.
   claim every block, place in @places {
     spare = place - table_block_count - @places.size
@@ -52,14 +72,21 @@ pub proof fn blocks_are_never_shared(mapping: Mapping, a: Size, b: Size) {
   claim if mapping.next_spare() is some(spare) { mapping.find(a) < spare }
 }
 
-pub fn Mapping.new(block_count: BlockCount, spare_count: BlockCount) -> Mapping {
+pub fn Mapping.new(
+  block_count: BlockCount,
+  spare_count: SpareCount,
+  update_limit: UpdateLimit = 0,
+) -> Mapping {
   require table_block_count + block_count + spare_count <= 1 << 31
+  require journal_size(update_limit) <= block_count
 
   places = List.filled_by(block_count, block => u32(table_block_count + block))
-  Mapping { spare_count, owners: [], places }
+  Mapping { spare_count, update_limit, owners: [], places }
 }
 
 pub fn Mapping.block_count(self) -> Size { @places.size }
+
+pub fn Mapping.user_blocks(self) -> Size { @places.size - journal_size(@update_limit) }
 
 pub fn Mapping.spares_left(self) -> Size { @spare_count - @owners.size }
 
@@ -114,7 +141,7 @@ pub fn Mapping.chip_blocks(self) -> BlockCount { table_block_count + @places.siz
 pub spec fn Mapping.is_encoded_in(self, bytes: [u8]) -> Bool {
   bytes.size >= 12 + 4 * @spare_count
     and bytes.load_le32(0) == @places.size
-    and bytes.load_le32(4) == @spare_count
+    and bytes.load_le32(4) == @spare_count + (1 << 28) * @update_limit
     and bytes.load_le32(8) == @owners.size
     and every spare, owner in @owners { bytes.load_le32(12 + 4 * spare) == owner }
 }
@@ -131,10 +158,11 @@ pub fn Mapping.encode(self, edit bytes: [u8]) {
   claim @is_encoded_in(bytes)
 
   bytes.store_le32(0, u32(@places.size))
-  bytes.store_le32(4, u32(@spare_count))
+  bytes.store_le32(4, u32(@spare_count + limit_unit * @update_limit))
   bytes.store_le32(8, u32(@owners.size))
   for spare, owner in @owners {
-    invariant bytes.load_le32(0) == @places.size and bytes.load_le32(4) == @spare_count
+    invariant bytes.load_le32(0) == @places.size
+    invariant bytes.load_le32(4) == @spare_count + limit_unit * @update_limit
     invariant bytes.load_le32(8) == @owners.size
     invariant every done in 0..spare { bytes.load_le32(12 + 4 * done) == @owners[done] }
 
@@ -155,12 +183,15 @@ pub fn decode(bytes: [u8], chip_blocks: BlockCount) -> Mapping? {
   }
 
   block_count = Int(try bytes.le32(0))
-  spare_count = Int(try bytes.le32(4))
+  spares_and_limit = Int(try bytes.le32(4))
+  spare_count = spares_and_limit % limit_unit
+  update_limit = try UpdateLimit.of(spares_and_limit / limit_unit)
   used = Int(try bytes.le32(8))
   if table_block_count + block_count + spare_count != chip_blocks { return none }
   if used > spare_count or spare_count > most_spares(bytes.size) { return none }
+  if journal_size(update_limit) > block_count { return none }
 
-  var mapping = Mapping.new(block_count, spare_count)
+  var mapping = Mapping.new(block_count, spare_count, update_limit)
   for spare in 0..used {
     invariant mapping.owners.size == spare
 

@@ -54,3 +54,12 @@ test "an impossible mapping is refused" {
   expect decode(bytes_of([2, 2, 0, 0]), 12) is none     // It would outgrow its room.
   expect decode(bytes_of([3, 1]), 12) is none
 }
+
+test "the update limit is encoded above the count of spares" {
+  mapping = Mapping.new(10, 1, update_limit: 8)
+  var bytes = List.filled(16, u8(0))
+  mapping.encode(edit bytes)
+  expect bytes == bytes_of([10, 0x8000_0001, 0, 0]) and decode(bytes, 19) == mapping
+  expect decode(bytes_of([10, 0x9000_0001, 0, 0]), 19) is none  // The limit is too high.
+  expect decode(bytes_of([8, 0x8000_0001, 0, 0]), 17) is none   // The journal doesn't fit.
+}

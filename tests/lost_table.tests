@@ -4,7 +4,7 @@ import badblocks { Problem, Volume, format, mount, reformat }
 import random
 import badblocks/flash { Flash, Geometry, PowerCut }
 import badblocks/simulated { Chip, Defect, Faults }
-import ./helpers { meter_chip, record }
+import ./helpers { chip_contents, meter_chip, record }
 
 with Flash = Chip.new(meter_chip)
 
@@ -29,12 +29,6 @@ fn chip_with_lost_table(seed: Int = 0) -> Chip {
 
   for block in [0, 1] { chip.decay(block) }
   chip
-}
-
-fn chip_contents() -> List<List<u8>> {
-  var contents = List.filled(Flash.geometry().block_count, List.filled(520, u8(0)))
-  for place in 0..contents.size { Flash.read(place, edit contents[place]) }
-  contents
 }
 
 fn expect_blank(volume: Volume) {
