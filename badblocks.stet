@@ -350,9 +350,30 @@ fn read_sealed(place: Size, block: Size, edit image: [u8]) {
 // Replaces a block's contents. Once this returns, they survive any power cut. If it fails, other
 // blocks are untouched, and this one may hold its old contents, hold the new ones, or fail to read.
 pub fn Volume.write(edit self, block: Int, bytes: [u8]) fails Problem | PowerCut uses flash.Flash {
+  claim never uses Flash except [Volume.store]
+
+  // A bad block number or size is refused, and anything else is one call of `store`.
+  claim (fails Problem.no_such_block) == not 0 <= block < @block_count()
+  claim (fails Problem.wrong_size) == (0 <= block < @block_count() and bytes.size != @block_size())
+  claim before Volume.store(_, target, label, stored) {
+    target == block and label == block and stored == bytes and Volume.store never called
+  }
+
+  claim succeeds == (Volume.store returned _)
+
+  if not 0 <= block < @block_count() { fail :no_such_block }
+  if bytes.size != @block_size() { fail :wrong_size }
+  @store(block, block, bytes)
+}
+
+// Writes any of the mapping's blocks, whether the user's or the journal's. The label is the number
+// of the block whose contents these are.
+fn Volume.store(edit self, block: Size, label: BlockCount, bytes: [u8]) fails Problem | PowerCut {
+  require block < @mapping.block_count(), bytes.size == @block_size()
+
   // Whether it succeeds, fails or is cut short, no other block is moved, erased or programmed.
-  claim @block_count() == (old self).block_count()
-  claim every other in 0..@block_count() {
+  claim @mapping.has_layout_of((old self).mapping)
+  claim every other in 0..@mapping.block_count() {
     other == block or @mapping.find(other) == (old self).mapping.find(other)
   }
 
@@ -363,7 +384,7 @@ pub fn Volume.write(edit self, block: Int, bytes: [u8]) fails Problem | PowerCut
   // block now is, and the table is saved.
   claim if succeeds {
     last blocks.write(@mapping.find(block), image, _) returned true
-      and blocks.holds(image, block, bytes)
+      and blocks.holds(image, label, bytes)
   }
 
   claim if succeeds { @mirror.is_complete }
@@ -377,7 +398,7 @@ pub fn Volume.write(edit self, block: Int, bytes: [u8]) fails Problem | PowerCut
   }
 
   // A complete table is left alone unless the block has moved.
-  claim if 0 <= block < @block_count() and (old self).mirror.is_complete {
+  claim if (old self).mirror.is_complete {
     Mirror.save never called or @mapping.find(block) != (old self).mapping.find(block)
   }
 
@@ -390,8 +411,6 @@ pub fn Volume.write(edit self, block: Int, bytes: [u8]) fails Problem | PowerCut
 
   claim if fails Problem(problem) {
     match problem {
-      :no_such_block => not 0 <= block < @block_count()
-      :wrong_size => bytes.size != @block_size()
       :out_of_spares => @spares_left() == 0 and blocks.write returned false
       :table_not_saved => @mirror.is_worn_out()
       else => false
@@ -401,8 +420,6 @@ pub fn Volume.write(edit self, block: Int, bytes: [u8]) fails Problem | PowerCut
   // From the rest, durability.stet proves what the chip then holds.
   claim never uses Flash except [blocks.write, blocks.erase, Flash.is_marked_bad, Flash.read]
   claim blocks.erase never called
-  claim if succeeds { 0 <= block < @block_count() }
-  claim @mapping.chip_blocks() == (old self).mapping.chip_blocks()
   claim @mirror.has_kept_a_copy((old self).mirror)
   claim every target: Int {
     if blocks.was_touched(target) {
@@ -412,23 +429,21 @@ pub fn Volume.write(edit self, block: Int, bytes: [u8]) fails Problem | PowerCut
 
   claim every target: Int, image: List<u8> {
     if Flash.program(target, image) called {
-      target < table_block_count or blocks.holds(image, block, bytes)
+      target < table_block_count or blocks.holds(image, label, bytes)
     }
   }
 
   claim @has_written_tables(old self, @midway_number())
   claim if @mapping.place_of(block) is some(moved) and (old self).mapping.place_of(block) != moved {
-    last blocks.write(moved, image, _) returned true and blocks.holds(image, block, bytes)
+    last blocks.write(moved, image, _) returned true and blocks.holds(image, label, bytes)
   }
-
-  place = @physical_block(block)
-  if bytes.size != @block_size() { fail :wrong_size }
 
   // After an unfinished save, a restart might look for this block somewhere else.
   if not @mirror.is_complete { @save_table() }
 
   // The data goes first, so that no table ever leads to a spare that doesn't have it yet.
-  @write_data(block, bytes)
+  place = @mapping.find(block)
+  @write_data(block, label, bytes)
   prove @mirror.has_kept_a_copy((old self).mirror)
   prove every target in 0..table_block_count, image: List<u8> {
     if Flash.program(target, image) called {
@@ -438,20 +453,19 @@ pub fn Volume.write(edit self, block: Int, bytes: [u8]) fails Problem | PowerCut
   }
 
   prove last blocks.write(@mapping.find(block), image, _) returned true
-    and blocks.holds(image, block, bytes)
+    and blocks.holds(image, label, bytes)
   if @mapping.find(block) != place { @save_table() }
 }
 
 // Writes a block where it is, or if that fails, moves it to a spare.
-fn Volume.write_data(edit self, block: Size, bytes: [u8]) {
-  require block < @block_count(), bytes.size == @block_size()
+fn Volume.write_data(edit self, block: Size, label: BlockCount, bytes: [u8]) {
+  require block < @mapping.block_count(), bytes.size == @block_size()
 
   // It leaves the table alone, and moves no block but this one.
   claim identical(@mirror, old @mirror)
   claim if @mirror.newest is some(newest) { not blocks.was_touched(newest) }
-  claim @mapping.chip_blocks() == (old self).mapping.chip_blocks()
-    and @block_count() == (old self).block_count()
-  claim every other in 0..@block_count() {
+  claim @mapping.has_layout_of((old self).mapping)
+  claim every other in 0..@mapping.block_count() {
     other == block or @mapping.find(other) == (old self).mapping.find(other)
   }
 
@@ -470,14 +484,14 @@ fn Volume.write_data(edit self, block: Size, bytes: [u8]) {
 
   claim every target: Int, image: List<u8> {
     if Flash.program(target, image) called {
-      target >= table_block_count and blocks.holds(image, block, bytes)
+      target >= table_block_count and blocks.holds(image, label, bytes)
     }
   }
 
   claim @mapping.find(block) >= table_block_count
   claim if succeeds {
     last blocks.write(@mapping.find(block), image, _) returned true
-      and blocks.holds(image, block, bytes)
+      and blocks.holds(image, label, bytes)
   }
 
   // It uses spares only if the block's own place has failed.
@@ -491,12 +505,12 @@ fn Volume.write_data(edit self, block: Size, bytes: [u8]) {
   }
 
   @image[..bytes.size].copy_from(bytes)
-  blocks.seal(edit @image, u32(block))
+  blocks.seal(edit @image, u32(label))
   if not blocks.write(@mapping.find(block), @image, edit @read_back) { @move(block, :image) }
 }
 
 spec fn Volume.holds_other_block(self, place: Int, block: Int) -> Bool {
-  any other in 0..@block_count() { other != block and @mapping.find(other) == place }
+  any other in 0..@mapping.block_count() { other != block and @mapping.find(other) == place }
 }
 
 // What a block's new place has to hold.

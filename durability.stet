@@ -109,11 +109,13 @@ internal fn startup_erases_no_data(spares: Size, update_limit: Size, chip: Snaps
 
 internal fn a_write_keeps_data(
   edit volume: Volume,
-  block: Int,
+  block: Size,
   bytes: [u8],
   earlier: Snapshot,
   later: Snapshot,
 ) fails Problem | PowerCut uses flash.Flash {
+  require block < volume.mapping.block_count(), bytes.size == volume.block_size()
+
   // However it ends, the chip still has a table, and the volume is still in step with it.
   claim if (old volume).is_in_step(earlier) and earlier.may_become(later) {
     volume.is_in_step(later)

@@ -105,6 +105,12 @@ pub spec fn Mapping.is_free_for(self, block: Int, place: Int) -> Bool {
   @place_of(block) == place or place >= table_block_count + @places.size + @owners.size
 }
 
+pub spec fn Mapping.has_layout_of(self, other: Mapping) -> Bool {
+  @places.size == other.places.size
+    and @spare_count == other.spare_count
+    and @update_limit == other.update_limit
+}
+
 // Both have every block in the same place, though one may have discarded more spares.
 pub spec fn Mapping.agrees_with(self, other: Mapping) -> Bool { @places == other.places }
 

@@ -5,7 +5,7 @@ part of badblocks
 // A write saves the table at most twice: the old mapping before its data, and the new one after.
 // This is the highest number that the first of those used.
 spec fn Volume.midway_number(self) -> Int {
-  if last Volume.write_data(midway, _, _) returned _ {
+  if last Volume.write_data(midway, _, _, _) returned _ {
     midway.mirror.number
   } else {
     @mirror.number
@@ -93,10 +93,11 @@ spec fn Volume.is_between(self, earlier: Snapshot, later: Snapshot) -> Bool {
     and earlier.may_become(later)
 }
 
-// Restates Volume.write's claims about its calls as claims about the chip.
-fn write_between(edit volume: Volume, block: Int, bytes: [u8], earlier: Snapshot, later: Snapshot)
+// Restates Volume.store's claims about its calls as claims about the chip.
+fn write_between(edit volume: Volume, block: Size, bytes: [u8], earlier: Snapshot, later: Snapshot)
     fails Problem | PowerCut uses flash.Flash {
   spec was = old volume
+  require block < volume.mapping.block_count(), bytes.size == volume.block_size()
 
   claim if was.is_between(earlier, later) {
     volume.has_changed_tables(was, earlier, later, volume.midway_number())
@@ -144,7 +145,7 @@ fn write_between(edit volume: Volume, block: Int, bytes: [u8], earlier: Snapshot
     volume.has_changed_data(was, earlier, later, block, bytes)
   }
 
-  volume.write(block, bytes)
+  volume.store(block, block, bytes)
 }
 
 proof fn stays_in_step(
