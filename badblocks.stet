@@ -12,10 +12,11 @@ pub module
 // ask that of the user's driver.
 must only panic explicitly
 
-part durability, proofs/write
+part updates, durability, proofs/write
 
 import ./flash { BlockCount, BlockSize, Flash, PowerCut }
 import ./internal/blocks { seal_size }
+import ./internal/journal
 import ./internal/mapping { Mapping, UpdateLimit, journal_size, table_block_count }
 import ./internal/mirror { Mirror, has_room }
 import ./internal/snapshot { Snapshot, is_copy_of, may_leave, number_of }
@@ -32,6 +33,7 @@ pub type Problem =
   | out_of_spares
   | table_not_saved
   | too_many_blocks  // An update is over the volume's limit, or a format asks for a limit above 8.
+  | repeated_block
 
 Problem is Shown {
   fn text(self) -> Text {
@@ -47,6 +49,7 @@ Problem is Shown {
       :out_of_spares => "a block failed, and no good spare is left"
       :table_not_saved => "the remapping table can't be saved in two copies"
       :too_many_blocks => "that's more blocks than an update can have"
+      :repeated_block => "the update names a block twice"
     }
   }
 }
@@ -55,6 +58,12 @@ Problem is Shown {
 pub unique type Volume {
   mapping: Mapping,
   mirror: Mirror,
+
+  // The blocks of an unfinished update, which the journal's record may name.
+  unfinished: List<u32> = [],
+
+  // Whether the record is known to name them. If so, they're read from their slots.
+  is_committed: Bool = false,
 
   // Each of these is the size of a physical block.
   image: List<u8>,
@@ -224,7 +233,9 @@ pub fn mount() -> Volume fails Problem | PowerCut uses flash.Flash {
     fail if holds_data(geometry.block_count, edit image) { Problem.table_lost } else { :no_table }
   }
 
-  Volume.of(found, copies, image)
+  var volume = Volume.of(found, copies, image)
+  volume.load_record()
+  volume
 }
 
 // With no table to say which blocks are in use, this has to try them all.
@@ -284,7 +295,7 @@ pub fn Volume.physical_block(self, block: Int) -> Size fails Problem {
 pub fn Volume.read(self, block: Int) -> List<u8> fails Problem | PowerCut uses flash.Flash {
   claim never uses Flash except [Flash.read]
   claim if 0 <= block < @block_count() {
-    Flash.read(@mapping.find(block)) called and Flash.read.calls.size == 1
+    Flash.read(@mapping.find(@source_of(block))) called and Flash.read.calls.size == 1
   } else {
     fails Problem.no_such_block
   }
@@ -302,7 +313,7 @@ pub fn Volume.read(self, block: Int) -> List<u8> fails Problem | PowerCut uses f
   claim if succeeds { result.size == @block_size() }
 
   var image = List.filled(@image.size, u8(0))
-  read_sealed(@physical_block(block), block, edit image)
+  read_sealed(@place_to_read(block), block, edit image)
   image.truncate(@block_size())
   image
 }
@@ -312,7 +323,7 @@ pub fn Volume.read_into(edit self, block: Int, edit bytes: [u8]) fails Problem |
     uses flash.Flash {
   claim never uses Flash except [Flash.read]
   claim if 0 <= block < @block_count() and bytes.size == @block_size() {
-    Flash.read(@mapping.find(block)) called and Flash.read.calls.size == 1
+    Flash.read(@mapping.find(@source_of(block))) called and Flash.read.calls.size == 1
   } else {
     fails Problem.no_such_block or fails Problem.wrong_size
   }
@@ -329,10 +340,15 @@ pub fn Volume.read_into(edit self, block: Int, edit bytes: [u8]) fails Problem |
   claim if fails { bytes == old bytes }
   claim @mapping == old @mapping and @mirror == old @mirror
 
-  place = @physical_block(block)
+  place = @place_to_read(block)
   if bytes.size != @block_size() { fail :wrong_size }
   read_sealed(place, block, edit @image)
   bytes.copy_from(@image[..bytes.size])
+}
+
+fn Volume.place_to_read(self, block: Int) -> Size fails Problem {
+  if not 0 <= block < @block_count() { fail :no_such_block }
+  @mapping.find(@source_of(block))
 }
 
 spec fn problem_with(unsealed: [u8]) -> Problem {
@@ -350,19 +366,23 @@ fn read_sealed(place: Size, block: Size, edit image: [u8]) {
 // Replaces a block's contents. Once this returns, they survive any power cut. If it fails, other
 // blocks are untouched, and this one may hold its old contents, hold the new ones, or fail to read.
 pub fn Volume.write(edit self, block: Int, bytes: [u8]) fails Problem | PowerCut uses flash.Flash {
-  claim never uses Flash except [Volume.store]
+  claim never uses Flash except [Volume.store, Volume.finish_update]
 
-  // A bad block number or size is refused, and anything else is one call of `store`.
+  // A bad block number or size is refused, and with nothing to finish, the rest is one `store`.
   claim (fails Problem.no_such_block) == not 0 <= block < @block_count()
   claim (fails Problem.wrong_size) == (0 <= block < @block_count() and bytes.size != @block_size())
   claim before Volume.store(_, target, label, stored) {
-    target == block and label == block and stored == bytes and Volume.store never called
+    (old self).is_unfinished(block)
+      or (target == block and label == block and stored == bytes and Volume.store never called)
   }
 
-  claim succeeds == (Volume.store returned _)
+  claim if not (old self).is_unfinished(block) { succeeds == (Volume.store returned _) }
 
   if not 0 <= block < @block_count() { fail :no_such_block }
   if bytes.size != @block_size() { fail :wrong_size }
+
+  // Otherwise a restart could replace these bytes with the update's.
+  if @is_unfinished(block) { @finish_update() }
   @store(block, block, bytes)
 }
 

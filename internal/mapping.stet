@@ -88,6 +88,10 @@ pub fn Mapping.block_count(self) -> Size { @places.size }
 
 pub fn Mapping.user_blocks(self) -> Size { @places.size - journal_size(@update_limit) }
 
+// The journal's blocks come after the user's.
+pub fn Mapping.record_block(self) -> Size { @user_blocks() }
+pub fn Mapping.slot_block(self, slot: UpdateLimit) -> Size { @user_blocks() + 1 + slot }
+
 pub fn Mapping.spares_left(self) -> Size { @spare_count - @owners.size }
 
 pub fn Mapping.find(self, block: Size) -> Size {

@@ -1,0 +1,108 @@
+// Updates several blocks, all or nothing, by way of a journal. That's the mapping's last blocks:
+// one for a record, and then a slot for each block of an update. They're verified and replaced as
+// any others are. An update:
+//
+//   1. writes each block's new contents to a slot, sealed as that block's
+//   2. writes a record that names the blocks, which commits it
+//   3. copies each slot to its block
+//   4. writes an empty record
+//
+// While it's committed, its blocks are read from their slots, so a restart has nothing to write.
+// Until step 4 is acknowledged, nothing else may be written to those blocks or to the slots.
+
+part of badblocks
+
+// One block of an update, and its new contents.
+pub data Change { block: Int, bytes: List<u8> }
+
+// Replaces the contents of up to `update_limit()` blocks. If it fails or is cut short, they read as
+// all old or all new, on this volume and after a restart, though those two may differ.
+pub fn Volume.update(edit self, changes: [Change]) fails Problem | PowerCut uses flash.Flash {
+  if @refusal(changes) is some(problem) { fail problem }
+  if changes.is_empty() { return }
+
+  @finish_update()
+  @commit(changes)
+  @finish_update()
+}
+
+fn Volume.refusal(self, changes: [Change]) -> Problem? {
+  if changes.size > @update_limit() { return :too_many_blocks }
+  if changes.any(change => not 0 <= change.block < @block_count()) { return :no_such_block }
+  if changes.any(change => change.bytes.size != @block_size()) { return :wrong_size }
+  for at, change in changes {
+    if changes[..at].any(earlier => earlier.block == change.block) { return :repeated_block }
+  }
+
+  none
+}
+
+// Steps 1 and 2.
+fn Volume.commit(edit self, changes: [Change]) {
+  for slot, change in changes {
+    @store(@mapping.slot_block(slot), change.block, change.bytes)
+  }
+
+  // Even a write that fails may leave the record on the chip.
+  @unfinished = changes.map(change => u32(change.block))
+  @is_committed = false
+  @store_record(@unfinished)
+  @is_committed = true
+}
+
+// Steps 3 and 4. An update that isn't known to be committed has changed no block, and is called
+// off.
+fn Volume.finish_update(edit self) {
+  if @unfinished.is_empty() { return }
+  if @is_committed {
+    for block in copy @unfinished { @copy_from_slot(block) }
+  }
+
+  // From here on the record may be gone, so a second try mustn't erase the blocks again.
+  @is_committed = false
+  @store_record([])
+  @unfinished.clear()
+}
+
+fn Volume.copy_from_slot(edit self, block: Size) {
+  slot = @source_of(block)
+  image = @fetch(slot)
+
+  // A slot that has decayed goes under a wrong label, so that the block still reads as damaged.
+  label = if blocks.is_sealed(image, u32(block)) { block } else { slot }
+  @store(block, label, image[..@block_size()])
+}
+
+fn Volume.is_unfinished(self, block: Int) -> Bool { @unfinished.any(named => named == block) }
+
+// The block of the mapping that has this block's contents, which is itself or a slot.
+fn Volume.source_of(self, block: Size) -> Size {
+  if @is_committed and @unfinished.find(u32(block)) is some(slot) {
+    @mapping.slot_block(slot)
+  } else {
+    block
+  }
+}
+
+fn Volume.store_record(edit self, named: [u32]) {
+  record = @mapping.record_block()
+  @store(record, record, journal.encode(named, @block_size()))
+}
+
+// Picks up an update that was committed before a restart. A record that's blank or damaged was
+// never finished, or was being emptied, so either way the blocks themselves are right.
+fn Volume.load_record(edit self) {
+  if @update_limit() == 0 { return }
+  record = @mapping.record_block()
+  image = @fetch(record)
+  if not blocks.is_sealed(image, u32(record)) { return }
+  @unfinished = journal.decode(image[..@block_size()], @block_count(), @mapping.update_limit)
+  @is_committed = true
+}
+
+// Reads any of the mapping's blocks, with its seal.
+fn Volume.fetch(self, block: Size) -> List<u8> {
+  var image = List.filled(@image.size, u8(0))
+  Flash.read(@mapping.find(block), edit image)
+  image
+}
