@@ -1,0 +1,176 @@
+// Cuts the power at every point of an update, and of what comes after it.
+
+import badblocks { Change, Volume, format, mount, reformat }
+import badblocks/flash { Flash, PowerCut }
+import badblocks/simulated { Chip, Defect }
+import ./helpers { meter_chip }
+import ./payment { Reading, all_new, all_old, filled, outcome, reading, the_update, written_volume }
+
+with Flash = Chip.new(meter_chip)
+
+// It makes eight writes of three operations each, and reads three slots.
+const update_points = 8 * 3 + 3
+
+// The record is on the chip once three slots have been written, and it's been erased and
+// programmed.
+const committed_at = 3 * 3 + 2
+
+// Returns whether the update got to its end.
+fn cut_update(edit chip: Chip, edit volume: Volume, cut: Size) -> Bool {
+  chip.cut_power_after(cut)
+  var is_done = true
+  with Flash = edit chip {
+    volume.update(the_update()) catch PowerCut(_) { is_done = false }
+  }
+
+  chip.restore_power()
+  is_done
+}
+
+fn after_cut(cut: Size, seed: Int) -> (Chip, Volume) {
+  var chip = Chip.new(meter_chip, seed: seed)
+  var volume = with Flash = edit chip { written_volume() }
+  expect cut_update(edit chip, edit volume, cut) == (cut == update_points)
+  (chip, volume)
+}
+
+fn expect_whole(volume: Volume) {
+  expect [all_old(), all_new()].has(outcome(volume)) and volume.read(5) == filled(5)
+}
+
+test "an update that's cut at any point is old or new, and nothing is written to show that" {
+  var (chip, volume) = after_cut(each(0..=update_points), seed: each(0..20))
+  with Flash = edit chip {
+    changes = Flash.erase.calls.size + Flash.program.calls.size
+    expect_whole(volume)
+    expect_whole(mount())
+    expect Flash.erase.calls.size + Flash.program.calls.size == changes
+  }
+}
+
+test "a block that was damaged counts as old by staying so" {
+  var chip = Chip.new(meter_chip, seed: each(0..20))
+  var volume = with Flash = edit chip { written_volume() }
+  chip.decay(volume.physical_block(1))
+  _ = cut_update(edit chip, edit volume, each(0..update_points))
+  allowed: List<List<Reading>> = [[:all(1), :damaged, :blank], all_new()]
+  with Flash = edit chip {
+    expect allowed.has(outcome(volume)) and allowed.has(outcome(mount()))
+  }
+}
+
+test "read_into shows what read does" {
+  var (chip, volume) = after_cut(each(0..update_points), seed: 0)
+  var bytes = filled(0)
+  with Flash = edit chip {
+    if each(true, false) { volume = mount() }
+    volume.read_into(0, edit bytes)
+    expect bytes == volume.read(0)
+  }
+}
+
+test "what a restart shows stays through a cut write of another block, and a write of its own" {
+  var (chip, _) = after_cut(each(0..update_points), seed: each(0..20))
+  with Flash = edit chip {
+    var volume = mount()
+    noted = outcome(volume)
+    Flash.cut_power_after(each(0..3))
+    expect volume.write(5, filled(6)) fails PowerCut {}
+    Flash.restore_power()
+    volume = mount()
+    expect outcome(volume) == noted
+
+    volume.write(0, filled(21))
+    expect outcome(mount()) == [:all(21), noted[1], noted[2]]
+  }
+}
+
+// An update of block 5 has to finish the first one, and then reuses its slots.
+test "what a restart shows stays through cuts at every point of finishing it" {
+  cut = each(0..update_points)
+  var (chip, _) = after_cut(cut, seed: cut)
+  with Flash = edit chip {
+    var volume = mount()
+    noted = outcome(volume)
+    restarts = each(true, false)
+    for next_cut in [each(0..28), each(0, 1, 2, 5, 13)] {
+      Flash.cut_power_after(next_cut)
+      volume.update([Change { block: 5, bytes: filled(6) }]) catch PowerCut(_) {}
+      Flash.restore_power()
+      expect outcome(volume) == noted and outcome(mount()) == noted
+      if restarts { volume = mount() }
+    }
+  }
+}
+
+test "a write on the same volume isn't undone by an update that was cut" {
+  var (chip, volume) = after_cut(each(0..update_points), seed: each(0..20))
+  with Flash = edit chip {
+    shown = outcome(volume)
+    volume.write(0, filled(21))
+    expect [all_old(), all_new()].has(shown)
+    expect outcome(mount()) == [:all(21), shown[1], shown[2]]
+  }
+}
+
+test "an update that meets any defect is old or new, wherever it's cut" {
+  set_time_limit(120s)
+  seed = each(0..20)
+  defect = each(Defect.all)
+  var written = Chip.new(meter_chip, seed: seed)
+  with Flash = edit written { _ = written_volume() }
+  for place in 0..64 {
+    var cut = 0, is_done = false
+    while not is_done {
+      var chip = copy written
+      var volume = with Flash = edit chip { mount() }
+      chip.set_defect(place, defect)
+      is_done = cut_update(edit chip, edit volume, cut)
+      with Flash = edit chip {
+        expect_whole(volume)
+        expect_whole(mount())
+        if is_done { expect outcome(mount()) == all_new() }
+      }
+
+      cut += 1
+    }
+  }
+}
+
+test "a slot that decays before its update is finished leaves its block damaged" {
+  var (chip, _) = after_cut(committed_at, seed: 0)
+  chip.decay(53)
+  with Flash = edit chip {
+    var volume = mount()
+    expect outcome(volume) == [:all(11), :damaged, :all(13)]
+    volume.write(0, filled(21))
+    expect outcome(mount()) == [:all(21), :damaged, :all(13)]
+    volume.update(the_update())
+    expect outcome(mount()) == all_new()
+  }
+}
+
+test "a journal that was never used isn't data" {
+  _ = format(10, update_limit: 3)
+  for place in [0, 1] { Flash.decay(place) }
+  expect mount() fails :no_table
+}
+
+test "an unfinished update is data, which reformat gives up" {
+  var chip = Chip.new(meter_chip, seed: each(0..20))
+  var volume = with Flash = edit chip { format(10, update_limit: 3) }
+  cut = each(0..update_points)
+  expect not cut_update(edit chip, edit volume, cut)
+  with Flash = edit chip {
+    if outcome(mount()) != all_new() {
+      expect cut < committed_at
+      return
+    }
+
+    for place in [0, 1] { Flash.decay(place) }
+    expect mount() fails :table_lost
+    for fresh in [reformat(10, update_limit: 3), mount()] {
+      for block in 0..fresh.block_count() { expect reading(fresh, block) == :blank }
+    }
+  }
+}
