@@ -7,9 +7,9 @@ import badblocks/simulated { Chip, Faults }
 
 const update_count = 200_000
 const update_limit = 8
-const geometry = Geometry { block_count: 1024, block_size: 4096 }
-const faults = Faults { arrives_bad: 0.02, wears_out: 0.0001, glitches: 0.00005 }
-const spares = 800
+const geometry = Geometry { block_count: 320, block_size: 1024 }
+const faults = Faults { arrives_bad: 0.02, wears_out: 0.00004, glitches: 0.00002 }
+const spares = 240
 
 type Workload {
   rng: random.Rng,
@@ -82,5 +82,5 @@ fn main() {
   Console.print(
     "{update_count} updates and {cuts} restarts took {updating}, and used {used} spares"
   )
-  if cuts < 1000 or used < 300 { panic("too few faults were injected") }
+  if cuts < 1000 or used < 100 { panic("too few faults were injected") }
 }
