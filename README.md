@@ -1,7 +1,8 @@
 # badblocks
 Makes a cheap flash chip look like an unbroken run of good blocks. Every write is read back, and a
 block that fails is retired and replaced by a spare. The remapping table is kept in two checksummed,
-numbered copies, so acknowledged data survives a power cut at any moment.
+numbered copies, so acknowledged data survives a power cut at any moment. Several blocks can be
+updated together, all or nothing.
 
 Add it with `stet add PATH meter/badblocks`, and provide the `Flash` port, with your own chip's
 driver or the simulated one:
@@ -22,38 +23,79 @@ fn main() {
 ```
 
 That startup line never erases a chip that *holds data*, which means that some unmarked block beyond
-the table's has a finished, undamaged write in it, whether in a home, a spare or a retired block.
-If such a chip has no sound table, `mount` and `format` both fail with `table_lost` and change
+the table's has a finished, undamaged write in it, whether in a home, the journal, a spare or a
+retired block. If such a chip has no sound table, `mount` and `format` both fail with `table_lost` and change
 nothing, so that the data can be recovered on a bench. To give it up and use the chip again, call
 `reformat`. Once that has begun erasing, no volume returns the old data, even if it fails or is cut
 short. It never programs a block that won't erase, so data in such a block stays on the chip. That
 data could come back only if a cut erase also undid just the decay in a lost copy of the table.
 
-demo/main.stet is a parking meter that meets a bad block and a power cut. `stet run demo/main.stet`
-builds and runs it.
-
 | Call | What it does | Fails with |
 |-|-|-|
-| `format(spares)` | Makes an empty volume on a new chip | `pool_too_large`, `already_formatted`, `table_lost`, `out_of_spares`, `table_not_saved` |
-| `reformat(spares)` | The same, even on a chip that holds data and has lost its table | Those, except `table_lost` |
+| `format(spares, update_limit = 0)` | Makes an empty volume on a new chip | `too_many_blocks`, `pool_too_large`, `already_formatted`, `table_lost`, `out_of_spares`, `table_not_saved` |
+| `reformat(spares, update_limit = 0)` | The same, even on a chip that holds data and has lost its table | Those, except `table_lost` |
 | `mount()` | Opens a chip at startup, from the newest sound table | `no_table`, `table_lost` |
 | `volume.write(block, bytes)` | Replaces one whole block | `no_such_block`, `wrong_size`, `out_of_spares`, `table_not_saved` |
+| `volume.update(changes)` | Replaces several blocks, all or nothing | `too_many_blocks`, `no_such_block`, `wrong_size`, `repeated_block`, `out_of_spares`, `table_not_saved` |
 | `volume.read(block)` | Returns one block | `no_such_block`, `blank`, `damaged` |
 | `volume.read_into(block, edit bytes)` | The same, without allocating | Those, and `wrong_size` |
 
 Each also fails with `PowerCut` if the chip does. A volume reports its `block_count()`,
-`block_size()`, `spares_left()`, `table_blocks_left()` and `physical_block(block)`. Use one volume
-for a chip at a time.
+`block_size()`, `update_limit()`, `spares_left()`, `table_blocks_left()` and
+`physical_block(block)`. Use one volume for a chip at a time.
 
 **A write that fails or is cut short may spoil its own block,** since blocks are rewritten in place.
 Until it's written again, that block reads as its old contents or its new ones, or fails as `blank`
-or `damaged`. If you can't lose the old value, write the new one to another block, as the demo does.
+or `damaged`. If you can't lose the old value, use an update, even for one block.
+
+## Updates
+A payment changes the meter's total and its log together. Format with an `update_limit`, which is
+the most blocks in one update, from 0 to 8, and give each block its new contents:
+
+```stet
+import meter/badblocks { Change, Problem }
+
+var volume = badblocks.mount() catch Problem.no_table {
+  badblocks.format(spares: 10, update_limit: 2)
+}
+
+volume.update([Change { block: total_block, bytes: total }, Change { block: ticket, bytes: entry }])
+```
+
+demo/main.stet is a parking meter that does that, and meets a bad block and two power cuts. `stet
+run demo/main.stet` builds and runs it, and it ends:
+
+```text
+The power is cut in mid-payment
+After a restart, the total is 200 cents, and the log has
+  block 1, at physical block 9: 150 cents
+  block 2, at physical block 56: 50 cents
+The power is cut in mid-payment
+After a restart, the total is 400 cents, and the log has
+  block 1, at physical block 9: 150 cents
+  block 2, at physical block 56: 50 cents
+  block 3, at physical block 11: 200 cents
+```
+
+- **An update that fails or is cut short reads as all old or all new,** so read before you try it
+  again. A block that was `blank` or `damaged` counts as old by staying so. The same volume and a
+  restart may differ, and whichever a restart shows then stays until you change those blocks.
+- **There's no call to recover.** Mounting and reading never erase or program. The next update, or a
+  write to one of its blocks, first finishes the earlier one.
+- **A refused update touches nothing,** and nor does an empty one. The first four problems in the
+  table are tested in that order.
+- **A bad block and an empty pool can leave an update stuck.** Later updates, and writes to its
+  blocks, then fail with `out_of_spares`. Reads, and writes to other sound blocks, still work.
+- **An unfinished update doesn't survive decay of the journal.** If a slot decays, its block reads
+  as `damaged`. If the record does, the update may be left half done. Once an update is
+  acknowledged, the journal no longer matters.
 
 ## The chip
 | Blocks | Use |
 |-|-|
 | The first 8 | The table. Two hold its copies, and the rest take over as those fail |
 | The middle | One home for each logical block |
+| The next `update_limit + 1`, if the limit is above 0 | The journal: a record that names an update's blocks, and a slot for each one's new contents |
 | The last `spares` | The pool |
 
 A chip has up to 2^31 blocks, of 64 bytes to 1 GiB each. The layer keeps the last 8 bytes of each
@@ -62,7 +104,8 @@ allows `(block_size - 32) / 4` spares: 122 with 520-byte blocks, or 1,016 with 4
 
 The checksum is computed as CRC-32 is, but with a polynomial of the layer's own, 0xac24a0af, so that
 of `123456789` is 0x57ee5744. **A chip from an earlier version, which used CRC-32C, counts as new,**
-and the startup line above erases it.
+and the startup line above erases it. One from the last version before updates opens with a limit of
+0. That version finds no sound table on a chip whose limit is higher.
 
 The faults that it's built for are those of simulated.stet:
 - A block arrives bad, with or without the factory's mark.
@@ -76,7 +119,8 @@ Two things can make a read return wrong data without failing:
 - **Losing every current copy of the table.** There may be just one from a save that's cut short
   until the next write, or once the table can't be saved. `mount` then fails, unless a retired
   table block still has an old table. It takes that one, and blocks that have moved since may return
-  their old contents.
+  their old contents. If the journal's blocks have moved, an old update can seem unfinished, and its
+  blocks may then read as an update left them, or as `damaged`.
 - **Damage that gets past the checksum.** It has 32 bits, so damage to more than one byte passes by
   chance about once in 2^32 times. That's the same for records that carry a common checksum of their
   own, wherever they start. Data that's built to fool it can do so every time, as can records that
@@ -88,6 +132,10 @@ Two things can make a read return wrong data without failing:
 Finding a block is one array lookup. An ordinary write is one erase, one program and one read, and
 allocates nothing. test/soak.stet makes 500,000 writes to 4 KiB blocks, with about 2,000 power cuts
 and 550 spares used. In an optimized build, those writes and restarts took 0.5 s.
+
+An update of k blocks takes 2k + 2 erases, and allocates a block at a time. Two of those are of the
+record, so the journal's blocks wear fastest. test/update_soak.stet makes 200,000 updates of up to
+eight 1 KiB blocks, with about 2,000 power cuts. In an optimized build, they took 0.5 s.
 
 ## What's proved
 **Data survives.** durability.stet proves these one call at a time. Each call leaves what the next
