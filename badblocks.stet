@@ -68,8 +68,10 @@ pub unique type Volume {
   // Each of these is the size of a physical block.
   image: List<u8>,
   read_back: List<u8>,
-} where image.size >= seal_size, read_back.size == image.size
+} where image.size >= journal.record_size + seal_size, read_back.size == image.size
   claim has_room(@image.size, @mapping)
+  claim @unfinished.size <= @mapping.update_limit
+  claim every block in @unfinished { block < @mapping.user_blocks() }
 
 // Makes an empty volume on a new chip, with this many blocks set aside as spares. Blocks that have
 // arrived bad take theirs at once. If the power is cut, `mount` finds either the empty volume or no
@@ -267,6 +269,7 @@ fn holds_data(chip_blocks: BlockCount, edit image: [u8]) -> Bool {
 fn new_buffer(size: BlockSize) -> List<u8> { List.filled(size, u8(0)) }
 
 fn Volume.of(take mapping: Mapping, take mirror: Mirror, take image: List<u8>) -> Volume {
+  require image.size >= journal.record_size + seal_size
   proved require has_room(image.size, mapping)
 
   Volume { mapping, mirror, read_back: copy image, image }

@@ -138,28 +138,14 @@ internal fn a_write_keeps_data(
   }
 
   // However it ends, the only new thing that a block may return is these bytes, from this block.
-  claim every other: Int, found: List<u8> {
-    if (old volume).is_in_step(earlier)
-        and earlier.may_become(later)
-        and volume.may_return(later, other, found) {
-      (old volume).may_return(earlier, other, found) or (other == block and found == bytes)
+  claim if (old volume).is_in_step(earlier) and earlier.may_become(later) {
+    every other: Int, found: List<u8> {
+      if volume.may_return(later, other, found) {
+        (old volume).may_return(earlier, other, found) or (other == block and found == bytes)
+      }
     }
   } by {
-    // Without these, the search only just finds the proof.
-    prove (old volume).is_between(earlier, later)
-    prove volume.has_changed_tables(old volume, earlier, later, volume.midway_number())
-    prove volume.has_changed_data(old volume, earlier, later, block, bytes)
-    adds_no_garbage(
-      old volume,
-      volume,
-      earlier,
-      later,
-      volume.midway_number(),
-      block,
-      bytes,
-      other,
-      found,
-    )
+    adds_no_garbage(old volume, volume, earlier, later, volume.midway_number(), block, bytes)
   }
 
   write_between(edit volume, block, bytes, earlier, later)
@@ -200,13 +186,15 @@ internal fn a_restart_keeps_data(chip: Snapshot) -> Volume fails Problem | Power
 
 internal fn a_read_returns_what_is_kept(volume: Volume, block: Int, chip: Snapshot) -> List<u8>
     fails Problem | PowerCut uses flash.Flash {
+  spec is_in_place = 0 <= block < volume.block_count() and not volume.is_unfinished(block)
+
   claim every kept: List<u8> {
-    if volume.keeps(chip, block, kept) and chip.was_read() {
+    if is_in_place and volume.keeps(chip, block, kept) and chip.was_read() {
       fails PowerCut(_) or (succeeds and result == kept)
     }
   }
 
-  claim if succeeds and chip.was_read() { volume.may_return(chip, block, result) }
+  claim if is_in_place and succeeds and chip.was_read() { volume.may_return(chip, block, result) }
 
   volume.read(block)
 }

@@ -27,6 +27,8 @@ pub fn Volume.update(edit self, changes: [Change]) fails Problem | PowerCut uses
 }
 
 fn Volume.refusal(self, changes: [Change]) -> Problem? {
+  claim (result is none) == @can_update(changes)
+
   if changes.size > @update_limit() { return :too_many_blocks }
   if changes.any(change => not 0 <= change.block < @block_count()) { return :no_such_block }
   if changes.any(change => change.bytes.size != @block_size()) { return :wrong_size }
@@ -37,8 +39,24 @@ fn Volume.refusal(self, changes: [Change]) -> Problem? {
   none
 }
 
+spec fn Volume.can_update(self, changes: [Change]) -> Bool {
+  changes.size <= @update_limit()
+    and (every change in changes {
+      0 <= change.block < @block_count() and change.bytes.size == @block_size()
+    })
+    and not repeats_a_block(changes)
+}
+
+spec fn repeats_a_block(changes: [Change]) -> Bool {
+  any at in 0..changes.size {
+    any earlier in 0..at { changes[earlier].block == changes[at].block }
+  }
+}
+
 // Steps 1 and 2.
 fn Volume.commit(edit self, changes: [Change]) {
+  proved require @can_update(changes), not changes.is_empty(), @unfinished.is_empty()
+
   for slot, change in changes {
     @store(@mapping.slot_block(slot), change.block, change.bytes)
   }
@@ -65,6 +83,8 @@ fn Volume.finish_update(edit self) {
 }
 
 fn Volume.copy_from_slot(edit self, block: Size) {
+  require block < @block_count()
+
   slot = @source_of(block)
   image = @fetch(slot)
 
@@ -77,6 +97,8 @@ fn Volume.is_unfinished(self, block: Int) -> Bool { @unfinished.any(named => nam
 
 // The block of the mapping that has this block's contents, which is itself or a slot.
 fn Volume.source_of(self, block: Size) -> Size {
+  require block < @block_count()
+
   if @is_committed and @unfinished.find(u32(block)) is some(slot) {
     @mapping.slot_block(slot)
   } else {
@@ -85,6 +107,8 @@ fn Volume.source_of(self, block: Size) -> Size {
 }
 
 fn Volume.store_record(edit self, named: [u32]) {
+  require 0 < @update_limit(), named.size <= @update_limit()
+
   record = @mapping.record_block()
   @store(record, record, journal.encode(named, @block_size()))
 }
@@ -102,6 +126,8 @@ fn Volume.load_record(edit self) {
 
 // Reads any of the mapping's blocks, with its seal.
 fn Volume.fetch(self, block: Size) -> List<u8> {
+  require block < @mapping.block_count()
+
   var image = List.filled(@image.size, u8(0))
   Flash.read(@mapping.find(block), edit image)
   image

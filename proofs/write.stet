@@ -185,6 +185,26 @@ proof fn adds_no_garbage(
   midway: Int,
   block: Int,
   bytes: [u8],
+) {
+  require was.is_in_step(earlier), volume.has_changed_tables(was, earlier, later, midway)
+  require volume.has_changed_data(was, earlier, later, block, bytes)
+  claim every other: Int, found: List<u8> {
+    if volume.may_return(later, other, found) {
+      was.may_return(earlier, other, found) or (other == block and found == bytes)
+    }
+  } by {
+    was_there_or_is_new(was, volume, earlier, later, midway, block, bytes, other, found)
+  }
+}
+
+proof fn was_there_or_is_new(
+  was: Volume,
+  volume: Volume,
+  earlier: Snapshot,
+  later: Snapshot,
+  midway: Int,
+  block: Int,
+  bytes: [u8],
   other: Int,
   found: [u8],
 ) {
