@@ -62,6 +62,8 @@ None.
   one of its blocks. Other writes leave it alone.
 - If a volume shows an unfinished update as old, finishing it keeps it old, even if a restart would
   have shown it as new.
+- Only a real restart fixes a failed update's outcome. A second volume that's mounted just to look
+  doesn't, since the first may go on to call the update off, or to save the table that leads to it.
 - An update is acknowledged only once nothing is left to finish. So one that fails may read as new.
 - `physical_block` gives a block's own place, even while an unfinished update has its contents.
 - The contents of a finished update stay in the blocks set aside until later updates replace them,

@@ -137,6 +137,26 @@ test "an update that meets any defect is old or new, wherever it's cut" {
   }
 }
 
+// If the cut falls as the record moves to a spare, it's the next write that saves the table.
+test "a write that saves the table for a cut update leaves that update whole" {
+  var chip = Chip.new(meter_chip, seed: each(0..4))
+  var volume = with Flash = edit chip { written_volume() }
+  chip.set_defect(50, each(Defect.all))
+  _ = cut_update(edit chip, edit volume, each(9..24))
+  with Flash = edit chip {
+    restarts = each(true, false)
+    if restarts { volume = mount() }
+    shown = outcome(volume)
+    volume.write(5, filled(5))
+    expect outcome(volume) == shown
+    expect_whole(mount())
+    if restarts { expect outcome(mount()) == shown }
+
+    volume.write(0, filled(21))
+    expect outcome(mount()) == [:all(21), shown[1], shown[2]]
+  }
+}
+
 test "a slot that decays before its update is finished leaves its block damaged" {
   var (chip, _) = after_cut(committed_at, seed: 0)
   chip.decay(53)

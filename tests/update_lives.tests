@@ -35,10 +35,14 @@ type Model {
 
   // The blocks of the updates that have failed since one succeeded.
   stuck: Set<Int> = Set(),
+
+  // The updates that have failed on this volume, whose outcome no real restart has shown yet.
+  undecided: List<List<Change>> = [],
 }
 
-// A restart shows what it did before, or one of these.
-fn Model.expect_restart(edit self, allowed: [View]) {
+// A restart shows what it did before, or one of these, or the first with an undecided update done.
+fn Model.expect_restart(edit self, take allowed: List<View>) {
+  for changes in @undecided { allowed.push(after_changes(allowed[0], changes)) }
   now = view_of(mount())
   sure = List.filled_by(block_count, block => block).filter(block => not @unsure.has(block))
   expect ([copy @restarted] + allowed).any(view => sure.all(block => now[block] == view[block]))
@@ -69,9 +73,10 @@ fn Model.check_update(edit self, volume: Volume, changes: [Change], ending: Endi
   expect @shown == earlier or @shown == updated
   @expect_restart([earlier, updated])
   for change in changes { _ = @stuck.add(change.block) }
+  @undecided.push(changes)
   if ending is :acknowledged {
     expect @shown == updated and @restarted == updated
-    (@unsure, @stuck) = (Set(), Set())
+    (@unsure, @stuck, @undecided) = (Set(), Set(), [])
   }
 }
 
@@ -85,6 +90,10 @@ fn Model.check_write(edit self, volume: Volume, change: Change, ending: Ending) 
   expect now == @shown
 
   _ = @unsure.add(block)
+  if ending is :acknowledged {
+    @undecided.retain(changes => changes.all(other => other.block != block))
+  }
+
   @expect_restart([now])
   if ending is :acknowledged {
     expect now[block] == :bytes(change.bytes) and @restarted[block] == now[block]
@@ -132,7 +141,7 @@ test "a chip's whole life of updates and writes agrees with a plain list of bloc
 
       if rng.below(3) == 0 {
         volume = mount()
-        (model.shown, model.unsure) = (copy model.restarted, Set())
+        (model.shown, model.unsure, model.undecided) = (copy model.restarted, Set(), [])
       }
     }
   }
