@@ -12,10 +12,11 @@ pub module
 // ask that of the user's driver.
 must only panic explicitly
 
-part updates, durability, proofs/write
+part updates, durability, atomicity, proofs/write
 
 import ./flash { BlockCount, BlockSize, Flash, PowerCut }
 import ./internal/blocks { seal_size }
+import ./internal/history { History, Images, View, Write, record_in }
 import ./internal/journal
 import ./internal/mapping { Mapping, UpdateLimit, journal_size, table_block_count }
 import ./internal/mirror { Mirror, has_room }
@@ -64,6 +65,9 @@ pub unique type Volume {
 
   // Whether the record is known to name them. If so, they're read from their slots.
   is_committed: Bool = false,
+
+  // How many times `store` has been called, which is its place in a history (atomicity.stet).
+  stores: ProofOnly<Count> = proof_only(Count { value: 0 }),
 
   // Each of these is the size of a physical block.
   image: List<u8>,
@@ -218,6 +222,19 @@ pub fn mount() -> Volume fails Problem | PowerCut uses flash.Flash {
       } else {
         fails Problem.no_table
       }
+    }
+  }
+
+  // It picks up the journal, and so shows what any earlier volume's claims said a restart would.
+  claim every history: History, previous: Volume, earlier: History {
+    if succeeds
+        and is_following(history)
+        and previous.knows_journal(earlier)
+        and previous.has_shape_of(result)
+        and previous.now(earlier) == result.now(history) {
+      result.knows_journal(history)
+        and result.view(history).is_same_as(previous.restart_view(earlier))
+        and result.restart_view(history).is_same_as(previous.restart_view(earlier))
     }
   }
 
@@ -381,6 +398,25 @@ pub fn Volume.write(edit self, block: Int, bytes: [u8]) fails Problem | PowerCut
 
   claim if not (old self).is_unfinished(block) { succeeds == (Volume.store returned _) }
 
+  claim if fails PowerCut(_) { has_lost_power() }
+  claim if fails Problem(problem) {
+    problem is :no_such_block | :wrong_size or @has_cause_for(problem)
+  }
+
+  // However it ends, the volume's other blocks read as they did. After a restart, they're all as
+  // the volume or a restart would have shown them before. Both show what it acknowledges.
+  claim every history: History {
+    if (old self).began(history) {
+      @knows_journal(history)
+        and @view(history).differs_only_at((old self).view(history), block)
+        and (@restart_view(history).differs_only_at((old self).view(history), block)
+          or @restart_view(history).differs_only_at((old self).restart_view(history), block))
+        and if succeeds {
+          @view(history).has(block, bytes) and @restart_view(history).has(block, bytes)
+        }
+    }
+  }
+
   if not 0 <= block < @block_count() { fail :no_such_block }
   if bytes.size != @block_size() { fail :wrong_size }
 
@@ -426,23 +462,13 @@ fn Volume.store(edit self, block: Size, label: BlockCount, bytes: [u8]) fails Pr
   }
 
   // It fails only for a cause, and says which.
-  claim if fails PowerCut(_) {
-    blocks.write failed PowerCut
-      or Flash.is_marked_bad failed PowerCut
-      or Flash.read failed PowerCut
-  }
-
-  claim if fails Problem(problem) {
-    match problem {
-      :out_of_spares => @spares_left() == 0 and blocks.write returned false
-      :table_not_saved => @mirror.is_worn_out()
-      else => false
-    }
-  }
+  claim if fails PowerCut(_) { has_lost_power() }
+  claim if fails Problem(problem) { @has_cause_for(problem) }
 
   // From the rest, durability.stet proves what the chip then holds.
   claim never uses Flash except [blocks.write, blocks.erase, Flash.is_marked_bad, Flash.read]
   claim blocks.erase never called
+  claim @stores.value == (old self).stores.value + 1
   claim @mirror.has_kept_a_copy((old self).mirror)
   claim every target: Int {
     if blocks.was_touched(target) {
@@ -460,6 +486,8 @@ fn Volume.store(edit self, block: Size, label: BlockCount, bytes: [u8]) fails Pr
   claim if @mapping.place_of(block) is some(moved) and (old self).mapping.place_of(block) != moved {
     last blocks.write(moved, image, _) returned true and blocks.holds(image, label, bytes)
   }
+
+  @stores = proof_only(Count { value: @stores.value + 1 })
 
   // After an unfinished save, a restart might look for this block somewhere else.
   if not @mirror.is_complete { @save_table() }

@@ -18,6 +18,46 @@ pub data Change { block: Int, bytes: List<u8> }
 // Replaces the contents of up to `update_limit()` blocks. If it fails or is cut short, they read as
 // all old or all new, on this volume and after a restart, though those two may differ.
 pub fn Volume.update(edit self, changes: [Change]) fails Problem | PowerCut uses flash.Flash {
+  spec was = old self
+
+  // However it ends, the volume's blocks are all old or all new, and it has harmed no others.
+  claim every history: History {
+    if was.began(history) {
+      @knows_journal(history)
+        and (@view(history).is_same_as(was.view(history))
+          or is_updated(@view(history), was.view(history), changes))
+    }
+  }
+
+  // So they are after a restart, unless that shows just what it would have before.
+  claim every history: History {
+    if was.began(history) {
+      @restart_view(history).is_same_as(was.view(history))
+        or is_updated(@restart_view(history), was.view(history), changes)
+        or @restart_view(history).is_same_as(was.restart_view(history))
+    }
+  }
+
+  // What it acknowledges is in the blocks themselves, and the journal is no longer needed.
+  claim every history: History {
+    if was.began(history) and succeeds and not changes.is_empty() {
+      is_updated(@view(history), was.view(history), changes)
+        and @unfinished.is_empty()
+        and @recorded(history).is_empty()
+    }
+  }
+
+  // One that's empty or refused doesn't reach the chip, and any other fails only for a cause.
+  claim never uses Flash except [Volume.store, Volume.fetch]
+  claim before Volume.store(_, _, _, _) { was.can_update(changes) and not changes.is_empty() }
+  claim before Volume.fetch(_, _) { was.can_update(changes) and not changes.is_empty() }
+  claim if not was.can_update(changes) {
+    fails Problem(problem) and was.refusal(changes) == problem
+  }
+
+  claim if fails PowerCut(_) { has_lost_power() }
+  claim if was.can_update(changes) and fails Problem(problem) { @has_cause_for(problem) }
+
   if @refusal(changes) is some(problem) { fail problem }
   if changes.is_empty() { return }
 
@@ -28,6 +68,18 @@ pub fn Volume.update(edit self, changes: [Change]) fails Problem | PowerCut uses
 
 fn Volume.refusal(self, changes: [Change]) -> Problem? {
   claim (result is none) == @can_update(changes)
+  claim if result is some(problem) {
+    problem
+      == if changes.size > @update_limit() {
+        Problem.too_many_blocks
+      } else if any change in changes { change.block < 0 or change.block >= @block_count() } {
+        :no_such_block
+      } else if any change in changes { change.bytes.size != @block_size() } {
+        :wrong_size
+      } else {
+        :repeated_block
+      }
+  }
 
   if changes.size > @update_limit() { return :too_many_blocks }
   if changes.any(change => not 0 <= change.block < @block_count()) { return :no_such_block }
@@ -56,8 +108,29 @@ spec fn repeats_a_block(changes: [Change]) -> Bool {
 // Steps 1 and 2.
 fn Volume.commit(edit self, changes: [Change]) {
   proved require @can_update(changes), not changes.is_empty(), @unfinished.is_empty()
+  spec was = old self
+  claim @has_shape_of(was)
+  claim if fails PowerCut(_) { has_lost_power() }
+  claim if fails Problem(problem) { @has_cause_for(problem) }
+  claim every history: History {
+    if was.began(history) {
+      @knows_journal(history)
+        and if succeeds {
+          is_updated(@view(history), was.view(history), changes) and @is_committed
+        } else {
+          @view(history).is_same_as(was.view(history))
+            and (@restart_view(history).is_same_as(was.view(history))
+              or is_updated(@restart_view(history), was.view(history), changes))
+        }
+    }
+  }
 
   for slot, change in changes {
+    invariant @has_shape_of(was) and @unfinished.is_empty()
+    invariant every history: History {
+      if was.began(history) { @has_staged(was, history, changes[..slot]) }
+    }
+
     @store(@mapping.slot_block(slot), change.block, change.bytes)
   }
 
@@ -71,9 +144,32 @@ fn Volume.commit(edit self, changes: [Change]) {
 // Steps 3 and 4. An update that isn't known to be committed has changed no block, and is called
 // off.
 fn Volume.finish_update(edit self) {
+  spec was = old self
+  claim @has_shape_of(was)
+  claim if succeeds { @unfinished.is_empty() }
+  claim if fails PowerCut(_) { has_lost_power() }
+  claim if fails Problem(problem) { @has_cause_for(problem) }
+
+  // The volume reads as it did. A restart does too, or comes to agree with the volume.
+  claim every history: History {
+    if was.began(history) {
+      @knows_journal(history)
+        and @view(history).is_same_as(was.view(history))
+        and (@restart_view(history).is_same_as(was.view(history))
+          or @restart_view(history).is_same_as(was.restart_view(history)))
+    }
+  }
+
   if @unfinished.is_empty() { return }
   if @is_committed {
-    for block in copy @unfinished { @copy_from_slot(block) }
+    for slot, block in copy @unfinished {
+      invariant @has_shape_of(was) and @unfinished == was.unfinished and @is_committed
+      invariant every history: History {
+        if was.began(history) { @has_copied(was, history, slot) }
+      }
+
+      @copy_from_slot(block)
+    }
   }
 
   // From here on the record may be gone, so a second try mustn't erase the blocks again.
@@ -84,6 +180,17 @@ fn Volume.finish_update(edit self) {
 
 fn Volume.copy_from_slot(edit self, block: Size) {
   require block < @block_count()
+  spec was = old self
+  claim @has_shape_of(was)
+  claim if fails PowerCut(_) { has_lost_power() }
+  claim if fails Problem(problem) { @has_cause_for(problem) }
+  claim every history: History {
+    if is_following(history) and blocks.has_seal(was.view(history).at(block), block) {
+      (every other: Int {
+        other == block or @now(history).at(other) == was.now(history).at(other)
+      }) and if succeeds { @now(history).at(block) == was.view(history).at(block) }
+    }
+  }
 
   slot = @source_of(block)
   image = @fetch(slot)
@@ -98,6 +205,7 @@ fn Volume.is_unfinished(self, block: Int) -> Bool { @unfinished.any(named => nam
 // The block of the mapping that has this block's contents, which is itself or a slot.
 fn Volume.source_of(self, block: Size) -> Size {
   require block < @block_count()
+  claim every history: History { result == @view(history).source_of(block) }
 
   if @is_committed and @unfinished.find(u32(block)) is some(slot) {
     @mapping.slot_block(slot)
@@ -108,6 +216,21 @@ fn Volume.source_of(self, block: Size) -> Size {
 
 fn Volume.store_record(edit self, named: [u32]) {
   require 0 < @update_limit(), named.size <= @update_limit()
+  proved require journal.fits(named, @block_count(), @update_limit())
+  spec was = old self
+  claim @has_shape_of(was)
+  claim if fails PowerCut(_) { has_lost_power() }
+  claim if fails Problem(problem) { @has_cause_for(problem) }
+  claim every history: History {
+    if is_following(history) {
+      (every other: Int {
+        other == @block_count() or @now(history).at(other) == was.now(history).at(other)
+      })
+        and (@recorded(history) == named
+          or (fails
+            and (@recorded(history).is_empty() or @recorded(history) == was.recorded(history))))
+    }
+  }
 
   record = @mapping.record_block()
   @store(record, record, journal.encode(named, @block_size()))
@@ -116,6 +239,14 @@ fn Volume.store_record(edit self, named: [u32]) {
 // Picks up an update that was committed before a restart. A record that's blank or damaged was
 // never finished, or was being emptied, so either way the blocks themselves are right.
 fn Volume.load_record(edit self) {
+  proved require @unfinished.is_empty()
+  claim (fails PowerCut) == (Flash.read failed PowerCut)
+  claim every history: History {
+    if succeeds and is_following(history) {
+      @unfinished == @recorded(history) and (@is_committed or @unfinished.is_empty())
+    }
+  }
+
   if @update_limit() == 0 { return }
   record = @mapping.record_block()
   image = @fetch(record)
@@ -127,6 +258,12 @@ fn Volume.load_record(edit self) {
 // Reads any of the mapping's blocks, with its seal.
 fn Volume.fetch(self, block: Size) -> List<u8> {
   require block < @mapping.block_count()
+  claim if succeeds { result.size == @image.size }
+  claim every Flash.read(place, image) returned _ {
+    place == @mapping.find(block) and succeeds and result == image
+  }
+
+  claim succeeds == (Flash.read returned _)
 
   var image = List.filled(@image.size, u8(0))
   Flash.read(@mapping.find(block), edit image)

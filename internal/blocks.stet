@@ -49,6 +49,12 @@ pub proof fn a_wrong_byte_breaks_a_seal(image: [u8], label: u32, at: Size, byte:
   }
 }
 
+// A label and some bytes can be sealed in only one way.
+pub proof fn seals_agree(one: [u8], other: [u8], label: Int) {
+  require one.size >= 8, has_seal(one, label), holds(other, label, one[..one.size - 8])
+  claim one == other
+}
+
 pub fn seal(edit image: [u8], label: u32) {
   require image.size >= seal_size
   claim holds(image, label, (old image)[..image.size - seal_size])
