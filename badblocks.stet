@@ -557,7 +557,13 @@ fn Volume.write_data(edit self, block: Size, label: BlockCount, bytes: [u8]) {
 
   @image[..bytes.size].copy_from(bytes)
   blocks.seal(edit @image, u32(label))
-  if not blocks.write(@mapping.find(block), @image, edit @read_back) { @move(block, :image) }
+
+  // Records begin alike. So if an erase was ignored, a cut program could mend an old record that a
+  // cut erase had spoiled, and a restart would take it for a new one.
+  is_record = block == @mapping.record_block()
+  if not blocks.write(@mapping.find(block), @image, edit @read_back, checks_erase: is_record) {
+    @move(block, :image)
+  }
 }
 
 spec fn Volume.holds_other_block(self, place: Int, block: Int) -> Bool {

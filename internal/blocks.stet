@@ -103,8 +103,9 @@ pub spec fn was_touched(block: Int) -> Bool {
 }
 
 // Replaces a block's contents. Returns false if the chip reports a failure, or if the block doesn't
-// read back as `image`.
-pub fn write(block: Size, image: [u8], edit read_back: [u8]) -> Bool fails PowerCut {
+// read back as `image`. With `checks_erase`, it also has to read back blank before it's programmed.
+pub fn write(block: Size, image: [u8], edit read_back: [u8], checks_erase: Bool = false) -> Bool
+    fails PowerCut {
   require read_back.size == image.size
   claim if succeeds and result {
     Flash.program(block, image) returned true and read_back == image
@@ -120,21 +121,43 @@ pub fn write(block: Size, image: [u8], edit read_back: [u8]) -> Bool fails Power
 
   claim before Flash.erase(target) { target == block and Flash.program never called }
   claim before Flash.program(target, bytes) {
-    target == block and bytes == image and Flash.erase returned true and Flash.read never called
+    target == block
+      and bytes == image
+      and Flash.erase returned true
+      and if checks_erase { is_seen_blank(block) } else { Flash.read never called }
   }
 
   // The chip's answers decide the result, so a good block is never refused.
   claim every Flash.read(target, seen) returned _ {
-    target == block and succeeds and result == (seen == image)
+    target == block and (checks_erase or (succeeds and result == (seen == image)))
   }
+
+  claim if checks_erase and succeeds and not result {
+    Flash.erase returned false
+      or Flash.program returned false
+      or last Flash.read(block, seen) returned _
+        and if Flash.program called { seen != image } else { not is_blank(seen) }
+  }
+
+  claim if succeeds and result { last Flash.read(block, seen) returned _ and seen == image }
 
   claim if succeeds {
     Flash.read returned _ or Flash.erase returned false or Flash.program returned false
   }
 
-  if not (Flash.erase(block) and Flash.program(block, image)) { return false }
+  if not Flash.erase(block) { return false }
+  if checks_erase {
+    Flash.read(block, edit read_back)
+    if not is_erased(read_back) { return false }
+  }
+
+  if not Flash.program(block, image) { return false }
   Flash.read(block, edit read_back)
   read_back == image
+}
+
+spec fn is_seen_blank(block: Int) -> Bool {
+  last Flash.read(block, seen) returned _ and is_blank(seen)
 }
 
 // Empties a block. Returns false if the chip reports a failure, or if anything is left in it.

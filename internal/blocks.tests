@@ -42,6 +42,14 @@ test "a write succeeds on a sound block, and fails with any defect" {
   expect not write(0, sealed(4, 0), edit read_back)
 }
 
+test "a write that checks its erase never programs over what's left" {
+  var read_back = [u8(0); 64]
+  expect write(0, sealed(1, 0), edit read_back, checks_erase: true)
+  Flash.set_defect(0, :erase_ignored)
+  expect not write(0, sealed(2, 0), edit read_back, checks_erase: true)
+  expect Flash.program.calls.size == 1
+}
+
 test "an erase fails unless the block ends up empty" {
   var read_back = [u8(0); 64]
   expect write(0, sealed(1, 0), edit read_back)

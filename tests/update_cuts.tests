@@ -8,12 +8,13 @@ import ./payment { Reading, all_new, all_old, filled, outcome, reading, the_upda
 
 with Flash = Chip.new(meter_chip)
 
-// It makes eight writes of three operations each, and reads three slots.
-const update_points = 8 * 3 + 3
+// It makes eight writes of three operations each, reads three slots, and checks both erases of the
+// record.
+const update_points = 8 * 3 + 3 + 2
 
 // The record is on the chip once three slots have been written, and it's been erased and
 // programmed.
-const committed_at = 3 * 3 + 2
+const committed_at = 3 * 3 + 3
 
 // Returns whether the update got to its end.
 fn cut_update(edit chip: Chip, edit volume: Volume, cut: Size) -> Bool {
@@ -93,7 +94,7 @@ test "what a restart shows stays through cuts at every point of finishing it" {
     var volume = mount()
     noted = outcome(volume)
     restarts = each(true, false)
-    for next_cut in [each(0..28), each(0, 1, 2, 5, 13)] {
+    for next_cut in [each(0..32), each(0, 1, 2, 5, 13)] {
       Flash.cut_power_after(next_cut)
       volume.update([Change { block: 5, bytes: filled(6) }]) catch PowerCut(_) {}
       Flash.restore_power()
@@ -142,7 +143,7 @@ test "a write that saves the table for a cut update leaves that update whole" {
   var chip = Chip.new(meter_chip, seed: each(0..4))
   var volume = with Flash = edit chip { written_volume() }
   chip.set_defect(50, each(Defect.all))
-  _ = cut_update(edit chip, edit volume, each(9..24))
+  _ = cut_update(edit chip, edit volume, each(9..25))
   with Flash = edit chip {
     restarts = each(true, false)
     if restarts { volume = mount() }
@@ -154,6 +155,29 @@ test "a write that saves the table for a cut update leaves that update whole" {
 
     volume.write(0, filled(21))
     expect outcome(mount()) == [:all(21), shown[1], shown[2]]
+  }
+}
+
+// Both records begin with the same bytes, so programming those could mend the first.
+test "an ignored erase and a cut don't bring back a record that was half erased" {
+  var (chip, _) = after_cut(update_points - 5, seed: each(0..500))
+  with Flash = edit chip {
+    var record = List.filled(520, u8(0))
+    Flash.read(50, edit record)
+    record[0] = 0xff
+    expect Flash.erase(50) and Flash.program(50, record)
+
+    var volume = mount()
+    volume.write(1, filled(22))
+    Flash.set_defect(50, :erase_ignored)
+    Flash.cut_power_after(3 * 3 + each(1, 2))
+    expect volume.update([2, 0, 5].map(block => Change {
+      block,
+      bytes: filled(30),
+    })) fails PowerCut {}
+
+    Flash.restore_power()
+    expect outcome(mount()) == [:all(11), :all(22), :all(13)] and mount().read(5) == filled(5)
   }
 }
 
