@@ -8,8 +8,8 @@ part of badblocks
 
 spec data Count { value: Int }
 
-// What's assumed of the layer below: each `store` did what durability.stet proves of one, and each
-// `fetch` returned what its block then held.
+// What's assumed of the layer below: each `store` did what `a_store_is_one_write` proves of one,
+// and each `fetch` returned what its block then held.
 spec fn is_following(history: History) -> Bool {
   (every Volume.store(volume, block, label, bytes) returned _ {
     history.has_write(volume.stores.value, Write { block, label, bytes, is_acknowledged: true })

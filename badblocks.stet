@@ -19,7 +19,7 @@ import ./internal/blocks { seal_size }
 import ./internal/history { History, Images, View, Write, record_in }
 import ./internal/journal
 import ./internal/mapping { Mapping, UpdateLimit, journal_size, table_block_count }
-import ./internal/mirror { Mirror, has_room }
+import ./internal/mirror { Mirror, has_found_decay, has_room }
 import ./internal/snapshot { Snapshot, is_copy_of, may_leave, number_of }
 
 pub type Problem =
@@ -483,6 +483,10 @@ fn Volume.store(edit self, block: Size, label: BlockCount, bytes: [u8]) fails Pr
   }
 
   claim @has_written_tables(old self, @midway_number())
+  claim (old self).mirror.is_complete
+    or has_found_decay()
+    or @mirror.has_checked_newest()
+    or every target: Int { target < table_block_count or not blocks.was_touched(target) }
   claim if @mapping.place_of(block) is some(moved) and (old self).mapping.place_of(block) != moved {
     last blocks.write(moved, image, _) returned true and blocks.holds(image, label, bytes)
   }

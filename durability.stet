@@ -148,7 +148,45 @@ internal fn a_write_keeps_data(
     adds_no_garbage(old volume, volume, earlier, later, volume.midway_number(), block, bytes)
   }
 
-  write_between(edit volume, block, bytes, earlier, later)
+  write_between(edit volume, block, block, bytes, earlier, later)
+}
+
+// The volume has its blocks where this mapping does, or some restart could.
+spec fn Volume.may_use(self, chip: Snapshot, used: Mapping) -> Bool {
+  used == @mapping or any at in 0..table_block_count { @mirror.candidate_at(chip, at) == used }
+}
+
+// This is the step that atomicity.stet's histories are made of. Whichever mapping is used
+// afterward, its blocks are one write on from those of a mapping that could be used before.
+internal fn a_store_is_one_write(
+  edit volume: Volume,
+  block: Size,
+  label: BlockCount,
+  bytes: [u8],
+  earlier: Snapshot,
+  later: Snapshot,
+) fails Problem | PowerCut uses flash.Flash {
+  spec was = old volume
+  require block < volume.mapping.block_count(), bytes.size == volume.block_size()
+  claim if was.is_in_step(earlier) and earlier.may_become(later) { volume.is_in_step(later) } by {
+    stays_in_step(was, volume, earlier, later, volume.midway_number())
+  }
+
+  claim every used: Mapping {
+    write = Write { block, label, bytes, is_acknowledged: succeeds }
+    if was.is_in_step(earlier) and earlier.may_become(later) and volume.may_use(later, used) {
+      write.leads(earlier, was.mapping, later, used)
+        or (was.may_use(earlier, used) and write.leads(earlier, used, later, used))
+    }
+  } by {
+    write = Write { block, label, bytes, is_acknowledged: succeeds }
+    if was.is_in_step(earlier) and earlier.may_become(later) and volume.may_use(later, used) {
+      stays_in_step(was, volume, earlier, later, volume.midway_number())
+      is_one_write(was, volume, earlier, later, volume.midway_number(), write, used)
+    }
+  }
+
+  write_between(edit volume, block, label, bytes, earlier, later)
 }
 
 internal proof fn what_is_kept_is_stored(volume: Volume, chip: Snapshot, block: Int, bytes: [u8]) {

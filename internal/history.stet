@@ -3,6 +3,8 @@
 
 import ./blocks
 import ./journal
+import ./mapping { Mapping }
+import ./snapshot { Snapshot }
 
 // What each of the mapping's blocks holds, with its seal, wherever it is on the chip.
 pub spec data Images { all: List<List<u8>> }
@@ -31,6 +33,20 @@ pub spec fn Write.may_leave(self, block: Int, earlier: [u8], later: [u8]) -> Boo
   } else {
     blocks.holds(later, @label, @bytes)
       or (not @is_acknowledged and (later == earlier or not blocks.has_any_seal(later)))
+  }
+}
+
+// The same of every block, as one mapping found it on the chip, and as another then finds it.
+pub spec fn Write.leads(
+  self,
+  earlier: Snapshot,
+  from: Mapping,
+  later: Snapshot,
+  to: Mapping,
+) -> Bool {
+  opaque
+  from.block_count() == to.block_count() and every block in 0..to.block_count() {
+    @may_leave(block, earlier.at(from.find(block)), later.at(to.find(block)))
   }
 }
 

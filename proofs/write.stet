@@ -94,8 +94,14 @@ spec fn Volume.is_between(self, earlier: Snapshot, later: Snapshot) -> Bool {
 }
 
 // Restates Volume.store's claims about its calls as claims about the chip.
-fn write_between(edit volume: Volume, block: Size, bytes: [u8], earlier: Snapshot, later: Snapshot)
-    fails Problem | PowerCut uses flash.Flash {
+fn write_between(
+  edit volume: Volume,
+  block: Size,
+  label: BlockCount,
+  bytes: [u8],
+  earlier: Snapshot,
+  later: Snapshot,
+) fails Problem | PowerCut uses flash.Flash {
   spec was = old volume
   require block < volume.mapping.block_count(), bytes.size == volume.block_size()
 
@@ -137,15 +143,44 @@ fn write_between(edit volume: Volume, block: Size, bytes: [u8], earlier: Snapsho
 
   claim if was.is_between(earlier, later)
       and (succeeds or volume.mapping.place_of(block) != was.mapping.place_of(block)) {
-    later.leads_to(volume.mapping, block, bytes)
+    blocks.holds(later.at(volume.mapping.find(block)), label, bytes)
   }
 
   claim if succeeds { volume.mirror.is_complete }
-  claim if was.is_between(earlier, later) {
+  claim volume.mapping.has_layout_of(was.mapping)
+  claim if was.is_between(earlier, later) and label == block {
     volume.has_changed_data(was, earlier, later, block, bytes)
   }
 
-  volume.store(block, block, bytes)
+  // By the old mapping or the new one, it's one write.
+  claim if was.is_between(earlier, later) {
+    Write { block, label, bytes, is_acknowledged: succeeds }.leads(
+      earlier, was.mapping, later, volume.mapping,
+    )
+  }
+
+  claim if was.is_between(earlier, later) {
+    Write { block, label, bytes, is_acknowledged: false }.leads(
+      earlier, was.mapping, later, was.mapping,
+    )
+  } by {
+    place = was.mapping.find(block)
+    prove may_leave(place, earlier.at(place), later.at(place))
+    prove if Flash.program(place, later.at(place)) called {
+      blocks.holds(later.at(place), label, bytes)
+    }
+  }
+
+  // It changes no data until the old copies of an unfinished table have been outranked.
+  claim if was.is_between(earlier, later) {
+    was.mirror.is_complete
+      or (volume.mirror.newest is some(at) and later.number_at(at) > was.mirror.number)
+      or every place in table_block_count..later.contents.size {
+        later.at(place) == earlier.at(place)
+      }
+  }
+
+  volume.store(block, label, bytes)
 }
 
 proof fn stays_in_step(
@@ -234,5 +269,49 @@ proof fn was_there_or_is_new(
           or saved == volume.mapping
           or was.mirror.candidate_at(earlier, at) == saved)
     }
+  }
+}
+
+proof fn is_one_write(
+  was: Volume,
+  volume: Volume,
+  earlier: Snapshot,
+  later: Snapshot,
+  midway: Int,
+  write: Write,
+  used: Mapping,
+) {
+  require was.is_in_step(earlier), volume.has_changed_tables(was, earlier, later, midway)
+  require volume.is_in_step(later), volume.may_use(later, used)
+  require write.leads(earlier, was.mapping, later, volume.mapping)
+  require if write.is_acknowledged {
+    volume.mirror.is_complete
+  } else {
+    write.leads(earlier, was.mapping, later, was.mapping)
+  }
+
+  require was.mirror.is_complete
+    or (volume.mirror.newest is some(at) and later.number_at(at) > was.mirror.number)
+    or every place in table_block_count..later.contents.size {
+      later.at(place) == earlier.at(place)
+    }
+
+  claim write.leads(earlier, was.mapping, later, used)
+    or (was.may_use(earlier, used) and write.leads(earlier, used, later, used))
+
+  if used.agrees_with(volume.mapping) { return }
+  prove not write.is_acknowledged
+  if used.agrees_with(was.mapping) { return }
+
+  // It's a table from before, which this write hasn't outranked, so it has changed no data.
+  prove every at in 0..table_block_count {
+    if volume.mirror.candidate_at(later, at) == used {
+      later.at(at) == earlier.at(at) and was.mirror.candidate_at(earlier, at) == used
+    }
+  }
+
+  prove used.chip_blocks() == later.contents.size
+  prove every place in table_block_count..later.contents.size {
+    later.at(place) == earlier.at(place)
   }
 }
