@@ -1,7 +1,7 @@
 // Tries what the small chip can't show: large blocks, large block numbers and large pools.
 
-import badblocks { format, mount, reformat }
-import badblocks/flash { Flash, Geometry }
+import badblocks { Change, format, mount, reformat }
+import badblocks/flash { Flash, Geometry, PowerCut }
 import badblocks/simulated { Chip }
 import ./helpers { record }
 
@@ -70,6 +70,32 @@ test "data in the last block of a large chip is found, and can be given up" {
     expect reformat(each(0, 4)).block_count() > 65_536
     for block in [0, 1] { Flash.decay(block) }
     expect mount() fails :no_table
+  }
+}
+
+test "a restart picks up the largest update, whatever the size of the blocks or their numbers" {
+  (block_count, block_size) = each((66_000, 64), (30, 65), (30, 70_001))
+  with Flash = Chip.new(Geometry { block_count, block_size }) {
+    var volume = format(4, update_limit: 8)
+    last = volume.block_count() - 1
+    changes =
+      List.filled_by(8, at => Change { block: last - at, bytes: record(at, block_size - 8) })
+
+    // The cut comes as the first block is erased.
+    Flash.cut_power_after(8 * 3 + 4 + 1)
+    expect volume.update(changes) fails PowerCut {}
+    Flash.restore_power()
+    volume = mount()
+    for change in changes { expect volume.read(change.block) == change.bytes }
+    volume.update([Change { ..changes[0], block: 0 }])
+    for change in changes { expect volume.read(change.block) == change.bytes }
+  }
+}
+
+test "a limit doesn't shrink the largest pool" {
+  with Flash = Chip.new(Geometry { block_count: 8 + 1 + 9 + 122, block_size: 520 }) {
+    _ = format(122, update_limit: 8)
+    expect mount().spares_left() == 122 and mount().update_limit() == 8
   }
 }
 
