@@ -181,7 +181,6 @@ internal fn a_store_is_one_write(
   } by {
     write = Write { block, label, bytes, is_acknowledged: succeeds }
     if was.is_in_step(earlier) and earlier.may_become(later) and volume.may_use(later, used) {
-      stays_in_step(was, volume, earlier, later, volume.midway_number())
       is_one_write(was, volume, earlier, later, volume.midway_number(), write, used)
     }
   }

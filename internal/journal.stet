@@ -39,12 +39,7 @@ pub fn encode(blocks: [u32], size: Size) -> List<u8> {
 
   var bytes = List.filled(size, u8(0))
   bytes.store_le32(0, u32(blocks.size))
-  for slot, block in blocks {
-    invariant bytes.load_le32(0) == blocks.size
-    invariant every done in 0..slot { bytes.load_le32(4 + 4 * done) == blocks[done] }
-
-    bytes.store_le32(4 + 4 * slot, block)
-  }
+  for slot, block in blocks { bytes.store_le32(4 + 4 * slot, block) }
 
   bytes
 }

@@ -165,7 +165,6 @@ fn write_between(
     )
   } by {
     place = was.mapping.find(block)
-    prove may_leave(place, earlier.at(place), later.at(place))
     prove if Flash.program(place, later.at(place)) called {
       blocks.holds(later.at(place), label, bytes)
     }
@@ -300,7 +299,6 @@ proof fn is_one_write(
     or (was.may_use(earlier, used) and write.leads(earlier, used, later, used))
 
   if used.agrees_with(volume.mapping) { return }
-  prove not write.is_acknowledged
   if used.agrees_with(was.mapping) { return }
 
   // It's a table from before, which this write hasn't outranked, so it has changed no data.
@@ -308,10 +306,5 @@ proof fn is_one_write(
     if volume.mirror.candidate_at(later, at) == used {
       later.at(at) == earlier.at(at) and was.mirror.candidate_at(earlier, at) == used
     }
-  }
-
-  prove used.chip_blocks() == later.contents.size
-  prove every place in table_block_count..later.contents.size {
-    later.at(place) == earlier.at(place)
   }
 }
