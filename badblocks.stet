@@ -385,18 +385,39 @@ fn read_sealed(place: Size, block: Size, edit image: [u8]) {
 
 // Replaces a block's contents. Once this returns, they survive any power cut. If it fails, other
 // blocks are untouched, and this one may hold its old contents, hold the new ones, or fail to read.
+// If an unfinished update names this block, it finishes that first.
 pub fn Volume.write(edit self, block: Int, bytes: [u8]) fails Problem | PowerCut uses flash.Flash {
-  claim never uses Flash except [Volume.store, Volume.finish_update]
+  claim never uses Flash except [Volume.store, Volume.fetch]
+  claim never uses Mapping.move_to_spare except [Volume.store]
+  claim @has_shape_of(old self)
+
+  // With nothing to finish, no other block is moved, erased or programmed.
+  spec is_ordinary = not (old self).is_unfinished(block)
+
+  claim every other in 0..(old self).mapping.block_count() {
+    not is_ordinary or other == block or @mapping.find(other) == (old self).mapping.find(other)
+  }
+
+  claim before Flash.erase(target) {
+    not is_ordinary or not (old self).holds_other_block(target, block)
+  }
+
+  claim before Flash.program(target, _) {
+    not is_ordinary or not (old self).holds_other_block(target, block)
+  }
+
+  // It's acknowledged only once the table is saved.
+  claim if succeeds { @mirror.is_complete }
 
   // A bad block number or size is refused, and with nothing to finish, the rest is one `store`.
   claim (fails Problem.no_such_block) == not 0 <= block < @block_count()
   claim (fails Problem.wrong_size) == (0 <= block < @block_count() and bytes.size != @block_size())
   claim before Volume.store(_, target, label, stored) {
-    (old self).is_unfinished(block)
+    not is_ordinary
       or (target == block and label == block and stored == bytes and Volume.store never called)
   }
 
-  claim if not (old self).is_unfinished(block) { succeeds == (Volume.store returned _) }
+  claim if is_ordinary { succeeds == (Volume.store returned _) }
 
   claim if fails PowerCut(_) { has_lost_power() }
   claim if fails Problem(problem) {

@@ -47,6 +47,10 @@ pub fn Volume.update(edit self, changes: [Change]) fails Problem | PowerCut uses
     }
   }
 
+  // Only `store` moves a block, so what's proved of that is all that happens to the mapping.
+  claim never uses Mapping.move_to_spare except [Volume.store]
+  claim @has_shape_of(was)
+
   // One that's empty or refused doesn't reach the chip, and any other fails only for a cause.
   claim never uses Flash except [Volume.store, Volume.fetch]
   claim before Volume.store(_, _, _, _) { was.can_update(changes) and not changes.is_empty() }
@@ -198,9 +202,22 @@ fn Volume.copy_from_slot(edit self, block: Size) {
   // A slot that has decayed goes under a wrong label, so that the block still reads as damaged.
   label = if blocks.is_sealed(image, u32(block)) { block } else { slot }
   @store(block, label, image[..@block_size()])
+
+  // Without this, the search only just finds the proof.
+  prove every copied: List<u8> {
+    if blocks.has_seal(image, block) and blocks.holds(copied, block, image[..image.size - 8]) {
+      copied == image
+    }
+  } by {
+    blocks.seals_agree(image, copied, block)
+  }
 }
 
-fn Volume.is_unfinished(self, block: Int) -> Bool { @unfinished.any(named => named == block) }
+fn Volume.is_unfinished(self, block: Int) -> Bool {
+  claim result == any named in @unfinished { named == block }
+
+  @unfinished.any(named => named == block)
+}
 
 // The block of the mapping that has this block's contents, which is itself or a slot.
 fn Volume.source_of(self, block: Size) -> Size {

@@ -40,7 +40,6 @@ pub fn encode(blocks: [u32], size: Size) -> List<u8> {
   var bytes = List.filled(size, u8(0))
   bytes.store_le32(0, u32(blocks.size))
   for slot, block in blocks { bytes.store_le32(4 + 4 * slot, block) }
-
   bytes
 }
 
