@@ -24,11 +24,12 @@ fn main() {
 
 That startup line never erases a chip that *holds data*, which means that some unmarked block beyond
 the table's has a finished, undamaged write in it, whether in a home, the journal, a spare or a
-retired block. If such a chip has no sound table, `mount` and `format` both fail with `table_lost` and change
-nothing, so that the data can be recovered on a bench. To give it up and use the chip again, call
-`reformat`. Once that has begun erasing, no volume returns the old data, even if it fails or is cut
-short. It never programs a block that won't erase, so data in such a block stays on the chip. That
-data could come back only if a cut erase also undid just the decay in a lost copy of the table.
+retired block. If such a chip has no sound table, `mount` and `format` both fail with `table_lost`
+and change nothing, so that the data can be recovered on a bench. To give it up and use the chip
+again, call `reformat`. Once that has begun erasing, no volume returns the old data, even if it
+fails or is cut short. It never programs a block that won't erase, so data in such a block stays on
+the chip. That data could come back only if a cut erase also undid just the decay in a lost copy of
+the table.
 
 | Call | What it does | Fails with |
 |-|-|-|
@@ -62,8 +63,8 @@ var volume = badblocks.mount() catch Problem.no_table {
 volume.update([Change { block: total_block, bytes: total }, Change { block: ticket, bytes: entry }])
 ```
 
-demo/main.stet is a parking meter that does that, and meets a bad block and two power cuts. `stet
-run demo/main.stet` builds and runs it, and it ends:
+demo/main.stet is a parking meter that does that, and meets a bad block and two power cuts.
+`stet run demo/main.stet` builds and runs it, and it ends:
 
 ```text
 The power is cut in mid-payment
@@ -115,7 +116,8 @@ The faults that it's built for are those of simulated.stet:
 Reads are taken to be faithful, and there's no wear leveling or error correction. If stored bits
 decay anyway, a data block reads as `damaged`, and the loss of either table copy is survived.
 
-Two things can make a read return wrong data without failing:
+Three things can make a read return wrong data without failing:
+- **Decay of the record while an update is unfinished,** which can leave some of its blocks old.
 - **Losing every current copy of the table.** There may be just one from a save that's cut short
   until the next write, or once the table can't be saved. `mount` then fails, unless a retired
   table block still has an old table. It takes that one, and blocks that have moved since may return
@@ -129,17 +131,20 @@ Two things can make a read return wrong data without failing:
   `reformat`, the old table leads to blank blocks, apart from any that wouldn't erase.
 
 ## Speed
-Finding a block is one array lookup. An ordinary write is one erase, one program and one read, and
-allocates nothing. test/soak.stet makes 500,000 writes to 4 KiB blocks, with about 2,000 power cuts
-and 550 spares used. In an optimized build, those writes and restarts took 0.5 s.
+Finding a block is one array lookup, after a look at the eight blocks, at most, of any unfinished
+update. An ordinary write is one erase, one program and one read, and allocates nothing.
+test/soak.stet makes 500,000 writes to 4 KiB blocks, with about 2,000 power cuts and 550 spares
+used. In an optimized build, those writes and restarts took 0.5 s.
 
-An update of k blocks takes 2k + 2 erases, and allocates a block at a time. Two of those are of the
-record, so the journal's blocks wear fastest. test/update_soak.stet makes 200,000 updates of up to
-eight 1 KiB blocks, with about 2,000 power cuts. In an optimized build, they took 0.5 s.
+An update of k blocks takes 2k + 2 erases. Two of those are of the record, so that block wears
+fastest. It allocates a block's worth of memory at a time. test/update_soak.stet makes 200,000
+updates of up to eight 1 KiB blocks, with about 2,000 power cuts. In an optimized build, they took
+about a second or less.
 
 ## What's proved
-**Data survives.** durability.stet proves these one call at a time. Each call leaves what the next
-one needs, so they hold over any run of writes, power cuts and restarts:
+**Data survives.** durability.stet proves these one call at a time, of `store`, which is all that a
+write does unless an unfinished update names its block. Each call leaves what the next one needs, so
+they hold over any run of writes, power cuts and restarts, for blocks that no update is changing:
 - Once a write is acknowledged, `read` returns its bytes until that block is written again, unless
   the power goes during the read. No write to another block changes that, however it ends, and nor
   does a restart.
@@ -156,6 +161,25 @@ Those proofs suppose that one volume uses the chip at a time, and that the chip 
 - A write that goes wrong may leave anything in a block, except a good seal on bytes that it didn't
   find there and didn't program. So damage that gets past the checksum isn't covered.
 
+**An update is all or nothing.** These are claims of `update`, `write` and `mount` themselves, in
+the terms of atomicity.stet, and `read` is proved to return what they say that a volume shows:
+- However an update ends, its blocks are all as the volume showed them, even if blank or damaged, or
+  all new, and every other block is as it was. After a restart, the same is true, or else the
+  restart shows just what it would have before the call.
+- Once an update is acknowledged, its blocks themselves hold the new contents, and the record is
+  empty.
+- No update or write, however it ends, changes a block that it doesn't name, if the volume and a
+  restart agree on that block. They agree on what was acknowledged, and on everything just after a
+  mount. So an unfinished update never undoes a later write, and what a restart shows stays.
+- An update that's empty or refused doesn't reach the chip. It's refused for the first problem that
+  applies, and otherwise fails only for a power cut, or for a write's two causes.
+- A record decodes as it was encoded.
+
+Those proofs suppose that each `store` changes only its own block, and that if it fails, it leaves
+that block as it was, as it was meant to be, or without a seal. `a_store_is_one_write` proves that
+of one `store`, on a chip that does as above, wherever the volume or a restart then looks. The
+prover doesn't join the two, and that a new volume's record is blank is only tested.
+
 **The format on the chip.**
 - A seal covers its whole block. A block that's wrong in any one byte, or is blank, never passes.
 - A mapping of any size decodes as it was encoded.
@@ -163,10 +187,12 @@ Those proofs suppose that one volume uses the chip at a time, and that the chip 
   It counts the table as saved just when a second sound copy has that number. If no copy is sound,
   it fails with `table_lost` if the chip holds data, and otherwise with `no_table`. It never erases
   or programs.
-- `read` and `read_into` return what's sealed with the block's own number, where the block is, and
-  otherwise fail as `blank` or `damaged`. A `read_into` that fails leaves its buffer alone.
+- `read` and `read_into` return what's sealed with the block's own number, where the block is or in
+  its slot, and otherwise fail as `blank` or `damaged`. They make one read, and never erase or
+  program. A `read_into` that fails leaves its buffer alone.
 
-**Blocks and the table.**
+**Blocks and the table.** The journal's blocks count as logical blocks here. What's said of a write
+is true of one that has no update to finish, and of each single write that an update makes.
 - No two logical blocks share a physical one, and none is in a table block or an unused spare. That
   covers any table that startup loads.
 - A write never moves, erases or programs another logical block, even if it fails or is cut short.
@@ -188,6 +214,7 @@ Those proofs suppose that one volume uses the chip at a time, and that the chip 
 - A write fails only for a bad block number or size, for a power cut, with `out_of_spares` when a
   block has failed and no spare is left, or with `table_not_saved` when fewer than two table blocks
   are left or all 2^64 numbers are used.
+- A format fails with `too_many_blocks` just when its limit is above 8.
 - A write uses spares only if the block's own place has failed. The search for a spare and the
   saving of the table always end, if the driver's calls do.
 - No index, size or conversion in the layer can fail, whatever the chip holds, for any arguments
@@ -203,14 +230,22 @@ Those proofs suppose that one volume uses the chip at a time, and that the chip 
   that `table_lost` is the problem that it gives for a chip with data.
 - That its blocks are still blank when a volume reads them, so that old data never comes back after
   a `reformat`, and that a first format that fails never leads to `table_lost`.
+- That an update takes at most 2k + 2 erases and no spare, that a write to another block still works
+  while one is stuck, and that the limit which a format is given survives restarts.
+- That an acknowledged update survives the decay of any one block, that a decayed slot reads as
+  `damaged`, and that an unfinished update counts for `table_lost` and is given up by `reformat`.
+- That an ignored erase and two cuts can't bring back an old record. The proofs suppose that, and
+  it's why the record is programmed only once it has read back blank.
 - That a marked block is never erased or programmed, that a spare is passed over only if it's bad,
   and that a retired table block stays retired after a restart.
 - That the simulated chip does what the proofs suppose (badblocks.tests). Nothing checks that of
   your own chip.
-- A long run, in test/soak.stet. It prints its time but sets no limit on it, and nothing checks that
-  finding a block takes constant time, or that an ordinary write allocates nothing.
+- Long runs, in test/soak.stet and test/update_soak.stet. They print their times but set no limit on
+  them, and nothing checks that finding a block takes constant time, or that an ordinary write
+  allocates nothing.
 
 The tests also compare a volume with a plain list of blocks, with two power cuts at every pair of
 points in two remappings, and over random lives of a chip that run until its spares or table blocks
-are gone. Others pin the bytes on the chip, and try large blocks, large pools and chips of more than
-65,536 blocks.
+are gone. They cut an update at every point, with each defect in each block, and mix updates into
+such lives. Others pin the bytes on the chip, and try large blocks, large pools and chips of more
+than 65,536 blocks.
