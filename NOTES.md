@@ -1,7 +1,10 @@
 # Notes
 
 ## Open questions about the spec
-None.
+- Should an unchanged `write_if_changed` finish an update that already shows its bytes, both on the
+  volume and after a restart? Today it doesn't, since that would rewrite the block, and if the
+  update were stuck, every call would wear its blocks and fail. So those bytes survive any power cut
+  but, like the rest of that update, not decay of the journal, until something else finishes it.
 
 ## Rules that must always hold
 1. What I was told is written reads back as I wrote it, whenever the power is cut, until I write
@@ -24,6 +27,11 @@ None.
     didn't finish.
 13. An update harms no block that it doesn't name.
 14. Mounting and reading never erase or program.
+15. Saving the same contents over and over with `write_if_changed` neither wears a block nor puts it
+    at risk.
+16. Contents that differ in any byte are never taken for the same.
+
+In these rules a `write_if_changed` is a write, and "unchanged" tells me that its bytes are written.
 
 ## Other rules that a user would notice
 - When every current copy of the table is lost, startup takes the newest sound one, even an old one
@@ -60,6 +68,10 @@ None.
   volume, whose writes fail until a second copy can be saved.
 - An unfinished update is finished by the next update that isn't empty or refused, or by a write to
   one of its blocks. Other writes leave it alone.
+- An unchanged `write_if_changed` first makes sure that a restart would show its bytes too. It saves
+  the table if that isn't in two copies, and empties the record if an update that names its block
+  failed on this volume while the record was being written. If it can't, it fails as a write would.
+  It leaves any other unfinished update alone.
 - If a volume shows an unfinished update as old, finishing it keeps it old, even if a restart would
   have shown it as new.
 - Only a real restart fixes a failed update's outcome. A second volume that's mounted just to look
