@@ -446,6 +446,35 @@ pub fn Volume.write(edit self, block: Int, bytes: [u8]) fails Problem | PowerCut
   @store(block, block, bytes)
 }
 
+// What `write_if_changed` found.
+pub type Comparison = changed | unchanged
+
+// Like `write`, but if the block already reads as these bytes, it isn't rewritten. Either way, once
+// this returns, they survive any power cut.
+pub fn Volume.write_if_changed(edit self, block: Int, bytes: [u8]) -> Comparison
+    fails Problem | PowerCut uses flash.Flash {
+  if not 0 <= block < @block_count() { fail :no_such_block }
+  if bytes.size != @block_size() { fail :wrong_size }
+  if not @reads_as(block, bytes) {
+    @write(block, bytes)
+    return :changed
+  }
+
+  // After a call that failed, a restart might read something else. It might find the record of an
+  // update that this volume shows as old, or look for the block where it used to be.
+  if @is_unfinished(block) and not @is_committed { @finish_update() }
+  if not @mirror.is_complete { @save_table() }
+  :unchanged
+}
+
+// Whether `read` would return these bytes.
+fn Volume.reads_as(edit self, block: Size, bytes: [u8]) -> Bool {
+  require block < @block_count(), bytes.size == @block_size()
+
+  Flash.read(@mapping.find(@source_of(block)), edit @image)
+  @image[..bytes.size] == bytes and blocks.is_sealed(@image, u32(block))
+}
+
 // Writes any of the mapping's blocks, whether the user's or the journal's. The label is the number
 // of the block whose contents these are.
 fn Volume.store(edit self, block: Size, label: BlockCount, bytes: [u8]) fails Problem | PowerCut {
