@@ -51,13 +51,20 @@ fn Model.expect_restart(edit self, take allowed: List<View>) {
 
 type Ending = acknowledged | refused(Problem) | cut
 
-// Updates the blocks, or writes just the first.
-fn attempt(edit volume: Volume, changes: [Change], is_write: Bool) -> Ending {
-  (if is_write {
-    volume.write(changes[0].block, changes[0].bytes)
-  } else {
-    volume.update(changes)
-  }) catch e {
+// With :save, it's `write_if_changed`.
+type Call = update | write | save
+
+// Updates the blocks, or writes or saves just the first.
+fn attempt(edit volume: Volume, changes: [Change], call: Call, shown: View) -> Ending {
+  (block, bytes) = (changes[0].block, changes[0].bytes)
+  match call {
+    :update => volume.update(changes)
+    :write => volume.write(block, bytes)
+    :save => {
+      is_unchanged = volume.write_if_changed(block, bytes) == :unchanged
+      expect is_unchanged == (shown[block] == :bytes(bytes))
+    }
+  } catch e {
     Problem(problem) = e else return :cut
     expect (problem == :out_of_spares and volume.spares_left() == 0)
       or (problem == :table_not_saved and volume.table_blocks_left() < 2)
@@ -101,12 +108,24 @@ fn Model.check_write(edit self, volume: Volume, change: Change, ending: Ending) 
   }
 }
 
+// A save of what the volume shows spoils nothing, however it ends.
+fn Model.check_same_save(edit self, volume: Volume, change: Change, ending: Ending) {
+  expect view_of(volume) == @shown
+  @expect_restart([copy @shown])
+  if ending is :acknowledged {
+    expect @restarted[change.block] == :bytes(change.bytes)
+    @undecided.retain(changes => changes.all(other => other.block != change.block))
+    @unsure = Set()
+  }
+}
+
 // The chip is small and its faults are frequent, so a run usually ends with the spares or the table
 // blocks used up. Blocks sometimes recover, which lets a stuck update go on.
 test "a chip's whole life of updates and writes agrees with a plain list of blocks" (seed: u32) {
   set_time_limit(120s)
   var rng = random.new(seed)
   limit = each(1, 3, 5)
+  writing: Call = each(:write, :save)
   spares = [0, 2, 8][rng.below(3)]
   glitches = [0.0, 0.0, 0.02][rng.below(3)]
   chip_blocks = 8 + block_count + limit + 1 + spares
@@ -130,13 +149,26 @@ test "a chip's whole life of updates and writes agrees with a plain list of bloc
       is_write = rng.below(2) == 0
       is_free = is_sound[volume.physical_block(order[0])] and not model.stuck.has(order[0])
       if rng.below(2) == 0 { Flash.cut_power_after(rng.below(12 + 10 * limit)) }
-      ending = attempt(edit volume, changes, is_write)
+      ending = attempt(edit volume, changes, if is_write { writing } else { :update }, model.shown)
       Flash.restore_power()
       if is_write {
         if is_free { expect ending != :refused(:out_of_spares) }
         model.check_write(volume, changes[0], ending)
       } else {
         model.check_update(volume, changes, ending)
+      }
+
+      if writing is :save and rng.below(2) == 0 {
+        block = rng.below(block_count)
+        if copy model.shown[block] is :bytes(bytes) {
+          if rng.below(2) == 0 { Flash.cut_power_after(rng.below(12)) }
+          same = Change { block, bytes }
+          erases = Flash.erase_count(volume.physical_block(block))
+          saved = attempt(edit volume, [same], :save, model.shown)
+          Flash.restore_power()
+          expect Flash.erase_count(volume.physical_block(block)) == erases
+          model.check_same_save(volume, same, saved)
+        }
       }
 
       if rng.below(3) == 0 {
