@@ -20,6 +20,13 @@ spec fn is_following(history: History) -> Bool {
     and every Volume.fetch(volume, block) returned image { image == volume.now(history).at(block) }
 }
 
+// Each comparison gave the answer that `reads_as` proves of one.
+spec fn has_compared(history: History) -> Bool {
+  every Volume.reads_as(volume, block, bytes) returned is_same {
+    is_same == volume.view(history).has(block, bytes)
+  }
+}
+
 spec fn Volume.now(self, history: History) -> Images { history.at(@stores.value) }
 
 // The blocks that the record on the chip names.

@@ -453,6 +453,65 @@ pub type Comparison = changed | unchanged
 // this returns, they survive any power cut.
 pub fn Volume.write_if_changed(edit self, block: Int, bytes: [u8]) -> Comparison
     fails Problem | PowerCut uses flash.Flash {
+  spec was = old self
+  spec is_valid = 0 <= block < was.block_count() and bytes.size == was.block_size()
+  claim never uses Flash except [
+    Volume.reads_as,
+    Volume.write,
+    Volume.finish_update,
+    Volume.save_table,
+  ]
+
+  // It's refused as a write is, without reaching the chip, and otherwise fails only for a cause.
+  claim (fails Problem.no_such_block) == not 0 <= block < was.block_count()
+  claim (fails Problem.wrong_size) == (0 <= block < was.block_count() and not is_valid)
+  claim is_valid or (Flash.read never called and has_changed_nothing())
+  claim if fails PowerCut(_) { has_lost_power() }
+  claim if is_valid and fails Problem(problem) { @has_cause_for(problem) }
+
+  // It compares these bytes with this block, and writes them just if they differ.
+  claim before Volume.reads_as(volume, target, compared) {
+    identical(volume, was) and target == block and compared == bytes
+  }
+
+  claim if succeeds { (result is :unchanged) == (Volume.reads_as returned true) }
+  claim if succeeds { (result is :changed) == (Volume.write returned _) }
+  claim before Volume.write(_, target, written) {
+    Volume.reads_as returned false and target == block and written == bytes
+  }
+
+  // If they don't, it writes no block but the record, and in ordinary use it only makes one read.
+  claim before Volume.store(_, target, _, _) {
+    Volume.reads_as returned false or target == was.block_count()
+  }
+
+  claim if Volume.reads_as returned true and was.is_settled(block) {
+    succeeds and has_changed_nothing() and Flash.read.calls.size == 1
+  }
+
+  // Either answer is an acknowledgment, as a write's is.
+  claim if succeeds { @mirror.is_complete }
+  claim every history: History {
+    if was.began(history) and has_compared(history) {
+      @knows_journal(history)
+        and @view(history).differs_only_at(was.view(history), block)
+        and (@restart_view(history).differs_only_at(was.view(history), block)
+          or @restart_view(history).differs_only_at(was.restart_view(history), block))
+        and if succeeds {
+          @view(history).has(block, bytes) and @restart_view(history).has(block, bytes)
+        }
+    }
+  }
+
+  // However it ends, saving what a block already holds spoils nothing.
+  claim every history: History {
+    if was.began(history) and has_compared(history) and was.view(history).has(block, bytes) {
+      @view(history).is_same_as(was.view(history))
+        and (@restart_view(history).is_same_as(was.view(history))
+          or @restart_view(history).is_same_as(was.restart_view(history)))
+    }
+  }
+
   if not 0 <= block < @block_count() { fail :no_such_block }
   if bytes.size != @block_size() { fail :wrong_size }
   if not @reads_as(block, bytes) {
@@ -467,9 +526,21 @@ pub fn Volume.write_if_changed(edit self, block: Int, bytes: [u8]) -> Comparison
   :unchanged
 }
 
+// Its table is saved, and it isn't in doubt about an update of this block.
+spec fn Volume.is_settled(self, block: Int) -> Bool {
+  @mirror.is_complete and (@is_committed or not @is_unfinished(block))
+}
+
+spec fn has_changed_nothing() -> Bool { Flash.erase never called and Flash.program never called }
+
 // Whether `read` would return these bytes.
 fn Volume.reads_as(edit self, block: Size, bytes: [u8]) -> Bool {
   require block < @block_count(), bytes.size == @block_size()
+  claim every history: History, chip: Snapshot {
+    if succeeds and chip.was_read() and @is_at(history, chip) {
+      result == @view(history).has(block, bytes)
+    }
+  }
 
   Flash.read(@mapping.find(@source_of(block)), edit @image)
   @image[..bytes.size] == bytes and blocks.is_sealed(@image, u32(block))

@@ -188,6 +188,39 @@ internal fn a_store_is_one_write(
   write_between(edit volume, block, label, bytes, earlier, later)
 }
 
+// An unchanged `write_if_changed` may save the table outside any `store`. However that ends, it
+// changes no other block, and once it succeeds, a restart has every block where the volume does.
+internal fn a_table_save_keeps_data(edit volume: Volume, earlier: Snapshot, later: Snapshot)
+    fails Problem | PowerCut uses flash.Flash {
+  spec was = old volume
+  claim if was.is_in_step(earlier) and earlier.may_become(later) { volume.is_in_step(later) } by {
+    stays_in_step(was, volume, earlier, later, volume.mirror.number)
+  }
+
+  claim every block: Int, kept: List<u8> {
+    if was.is_in_step(earlier) and earlier.may_become(later) and was.keeps(earlier, block, kept) {
+      volume.keeps(later, block, kept)
+    }
+  } by {
+    keeps_other_block(was, volume, earlier, later, volume.mirror.number, block, kept)
+  }
+
+  claim every block: Int, bytes: List<u8> {
+    if was.is_in_step(earlier)
+        and earlier.may_become(later)
+        and succeeds
+        and earlier.leads_to(was.mapping, block, bytes) {
+      volume.keeps(later, block, bytes)
+    }
+  } by {
+    if was.is_in_step(earlier) and earlier.may_become(later) {
+      stays_in_step(was, volume, earlier, later, volume.mirror.number)
+    }
+  }
+
+  save_table_between(edit volume, earlier, later)
+}
+
 internal proof fn what_is_kept_is_stored(volume: Volume, chip: Snapshot, block: Int, bytes: [u8]) {
   claim if volume.is_in_step(chip) { chip.is_formatted() }
   claim if volume.keeps(chip, block, bytes) { chip.stores(block, bytes) }

@@ -164,6 +164,9 @@ fn Volume.finish_update(edit self) {
     }
   }
 
+  // Calling one off writes nothing but the record.
+  claim before Volume.store(_, target, _, _) { was.is_committed or target == was.block_count() }
+
   if @unfinished.is_empty() { return }
   if @is_committed {
     for slot, block in copy @unfinished {

@@ -194,7 +194,7 @@ fn Mirror.encode(self, current: Mapping, edit image: [u8]) {
 }
 
 fn Mirror.next_block(self) -> TableBlock? {
-  claim if result is none { @blocks_left() < 2 }
+  claim if result is some(block) { @newest != block } else { @blocks_left() < 2 }
 
   for block in 0..table_block_count {
     if @newest != block and (@retired & bit(block)) == 0 { return block }

@@ -182,6 +182,42 @@ fn write_between(
   volume.store(block, label, bytes)
 }
 
+// The same for a save of the table by itself.
+fn save_table_between(edit volume: Volume, earlier: Snapshot, later: Snapshot)
+    fails Problem | PowerCut uses flash.Flash {
+  spec was = old volume
+  claim volume.mapping == was.mapping
+  claim if succeeds { volume.mirror.is_complete }
+  claim if was.is_between(earlier, later) {
+    every place in table_block_count..later.contents.size { later.at(place) == earlier.at(place) }
+  }
+
+  claim if was.is_between(earlier, later) {
+    volume.has_changed_tables(was, earlier, later, volume.mirror.number)
+  } by {
+    prove every at in 0..table_block_count {
+      if later.is_sound(at) {
+        later.at(at) == earlier.at(at) or Flash.program(at, later.at(at)) called
+      }
+    }
+
+    prove every at in 0..table_block_count {
+      if Flash.program(at, later.at(at)) called {
+        volume.may_write_table(was, volume.mirror.number, later.at(at))
+      }
+    }
+
+    if volume.mirror.newest is some(at) {
+      prove may_leave(at, earlier.at(at), later.at(at))
+      if volume.mirror.has_checked_newest() {
+        prove last blocks.write(at, image, _) returned true and image == later.at(at)
+      }
+    }
+  }
+
+  volume.save_table()
+}
+
 proof fn stays_in_step(
   was: Volume,
   volume: Volume,
