@@ -1,6 +1,7 @@
 // Tries what the small chip can't show: large blocks, large block numbers and large pools.
 
 import badblocks { Change, format, mount, reformat }
+import sim
 import badblocks/flash { Flash, Geometry, PowerCut }
 import badblocks/simulated { Chip }
 import ./helpers { record }
@@ -18,6 +19,33 @@ test "a block of any size reads back whole, by either call" {
     volume = mount()
     volume.read_into(2, edit bytes)
     expect volume.read(2) == written and bytes == written
+  }
+}
+
+test "a save compares the whole of a block of any size, at any number" {
+  (block_count, block_size) = each((66_000, 64), (16, 65), (16, 70_001))
+  with Flash = Chip.new(Geometry { block_count, block_size }) {
+    var volume = format(4), bytes = record(7, block_size - 8)
+    last = volume.block_count() - 1
+    for _ in 0..2 {
+      expect volume.write_if_changed(last, bytes) == :changed
+      expect volume.write_if_changed(last, bytes) == :unchanged
+      expect mount().read(last) == bytes
+      bytes[bytes.size - 1] ^= 1
+    }
+  }
+}
+
+// The test runner allocates for each call of the chip, so the count can't be 0.
+test "a save allocates no more than the read and the write that it stands for" {
+  with Flash = Chip.new(large_blocks) {
+    var volume = format(4), buffer = record(0, 512)
+    (first, second) = (record(1, 512), record(2, 512))
+    writing = sim.bytes_allocated(() => volume.write(2, first))
+    reading = sim.bytes_allocated(() => volume.read_into(2, edit buffer))
+    expect sim.bytes_allocated(() => { _ = volume.write_if_changed(2, first) }) <= reading
+    expect sim.bytes_allocated(() => { _ = volume.write_if_changed(2, second) })
+      <= reading + writing
   }
 }
 
