@@ -37,6 +37,7 @@ the table.
 | `reformat(spares, update_limit = 0)` | The same, even on a chip that holds data and has lost its table | Those, except `table_lost` |
 | `mount()` | Opens a chip at startup, from the newest sound table | `no_table`, `table_lost` |
 | `volume.write(block, bytes)` | Replaces one whole block | `no_such_block`, `wrong_size`, `out_of_spares`, `table_not_saved` |
+| `volume.write_if_changed(block, bytes)` | The same, unless it already holds those bytes. Returns `:changed` or `:unchanged` | The same |
 | `volume.update(changes)` | Replaces several blocks, all or nothing | `too_many_blocks`, `no_such_block`, `wrong_size`, `repeated_block`, `out_of_spares`, `table_not_saved` |
 | `volume.read(block)` | Returns one block | `no_such_block`, `blank`, `damaged` |
 | `volume.read_into(block, edit bytes)` | The same, without allocating | Those, and `wrong_size` |
@@ -48,6 +49,24 @@ Each also fails with `PowerCut` if the chip does. A volume reports its `block_co
 **A write that fails or is cut short may spoil its own block,** since blocks are rewritten in place.
 Until it's written again, that block reads as its old contents or its new ones, or fails as `blank`
 or `damaged`. If you can't lose the old value, use an update, even for one block.
+
+## Writing only what has changed
+Choose `write_if_changed` for data that you save often and that seldom changes, such as a tariff or
+settings. If the block already reads as exactly those bytes, it isn't rewritten, so it's neither
+worn nor put at risk. Choose `write` for data that nearly always changes, or to refresh old data,
+since `write` and `update` rewrite every block that they're given.
+
+```stet
+if volume.write_if_changed(tariff_block, tariff) == :changed { Log.line("the tariff has changed") }
+```
+
+- **A changed block is written as by `write`,** so a failure or a power cut may spoil it. One that's
+  `blank` or `damaged` always counts as changed.
+- **Either answer means that the bytes survive any power cut.** So after a call that failed, or if a
+  copy of the table is missing, even an unchanged save may first have to save the table or empty the
+  journal's record. It fails as a write would if it can't.
+- **The answer is about what the block reads as now.** A call that failed may still have written its
+  bytes, and trying it again then says `:unchanged`.
 
 ## Updates
 A payment changes the meter's total and its log together. Format with an `update_limit`, which is
@@ -86,10 +105,12 @@ After a restart, the total is 400 cents, and the log has
 - **A refused update touches nothing,** and nor does an empty one. The first four problems in the
   table are tested in that order.
 - **A bad block and an empty pool can leave an update stuck.** Later updates, and writes to its
-  blocks, then fail with `out_of_spares`. Reads, and writes to other sound blocks, still work.
+  blocks, then fail with `out_of_spares`. Reads, and writes to other sound blocks, still work. So
+  does an unchanged `write_if_changed`, unless it has to empty a record whose block is the bad one.
 - **An unfinished update doesn't survive decay of the journal.** If a slot decays, its block reads
   as `damaged`. If the record does, the update may be left half done. Once an update is
-  acknowledged, the journal no longer matters.
+  acknowledged, the journal no longer matters. An unchanged `write_if_changed` doesn't copy an
+  update out of the journal, so use `write` for that.
 
 ## The chip
 | Blocks | Use |
@@ -136,6 +157,9 @@ update. An ordinary write is one erase, one program and one read, and allocates 
 test/soak.stet makes 500,000 writes to 4 KiB blocks, with about 2,000 power cuts and 550 spares
 used. In an optimized build, those writes and restarts took 0.5 s.
 
+In ordinary use, `write_if_changed` makes one read, and then an ordinary write if the block has
+changed. It allocates nothing either.
+
 An update of k blocks takes 2k + 2 erases. Two of those are of the record, so that block wears
 fastest. It allocates a block's worth of memory at a time. test/update_soak.stet makes 200,000
 updates of up to eight 1 KiB blocks, with about 2,000 power cuts. In an optimized build, they took
@@ -179,6 +203,21 @@ Those proofs suppose that each `store` changes only its own block, and that if i
 that block as it was, as it was meant to be, or without a seal. `a_store_is_one_write` proves that
 of one `store`, on a chip that does as above, wherever the volume or a restart then looks. The
 prover doesn't join the two, and that a new volume's record is blank is only tested.
+
+**Writing only what has changed.** These are claims of `write_if_changed`:
+- When it succeeds, it says `:unchanged` just if the block read as those very bytes. Otherwise it
+  has passed them to `write`.
+- An unchanged save writes no block but the table's and the record. If the table counts as saved,
+  and the volume isn't in doubt about an update of that block, it makes one read and no erase or
+  program, and succeeds unless the power goes in that read. However it ends, the volume reads as it
+  did, and a restart shows either the same or what it would have before.
+- After either answer, the table counts as saved, and both the volume and a restart show the bytes.
+- It's refused as a write is, without reading or changing the chip, and otherwise fails only for a
+  write's causes.
+
+Those suppose what the proofs of updates do. Two more steps are proved separately, of the chip: that
+the comparison agrees with what the volume shows, and that saving the table loses no data and leaves
+a restart looking where the volume does. The prover doesn't join those either.
 
 **The format on the chip.**
 - A seal covers its whole block. A block that's wrong in any one byte, or is blank, never passes.
@@ -234,6 +273,8 @@ is true of one that has no update to finish, and of each single write that an up
   while one is stuck, and that the limit which a format is given survives restarts.
 - That an acknowledged update survives the decay of any one block, that a decayed slot reads as
   `damaged`, and that an unfinished update counts for `table_lost` and is given up by `reformat`.
+- That a changed `write_if_changed` takes just one read more than a write, and that once an
+  unchanged one has saved the table or emptied the record, the next has nothing to write.
 - That an ignored erase and two cuts can't bring back an old record. The proofs suppose that, and
   it's why the record is programmed only once it has read back blank.
 - That a marked block is never erased or programmed, that a spare is passed over only if it's bad,
@@ -242,10 +283,10 @@ is true of one that has no update to finish, and of each single write that an up
   your own chip.
 - Long runs, in test/soak.stet and test/update_soak.stet. They print their times but set no limit on
   them, and nothing checks that finding a block takes constant time, or that an ordinary write
-  allocates nothing.
+  allocates nothing. `write_if_changed` is tested to allocate no more than a read and a write do.
 
 The tests also compare a volume with a plain list of blocks, with two power cuts at every pair of
 points in two remappings, and over random lives of a chip that run until its spares or table blocks
-are gone. They cut an update at every point, with each defect in each block, and mix updates into
-such lives. Others pin the bytes on the chip, and try large blocks, large pools and chips of more
+are gone. They cut an update at every point, with each defect in each block, and mix updates and
+`write_if_changed` into such lives. Others pin the bytes on the chip, and try large blocks, large pools and chips of more
 than 65,536 blocks.
