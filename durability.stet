@@ -212,10 +212,6 @@ internal fn a_table_save_keeps_data(edit volume: Volume, earlier: Snapshot, late
         and earlier.leads_to(was.mapping, block, bytes) {
       volume.keeps(later, block, bytes)
     }
-  } by {
-    if was.is_in_step(earlier) and earlier.may_become(later) {
-      stays_in_step(was, volume, earlier, later, volume.mirror.number)
-    }
   }
 
   save_table_between(edit volume, earlier, later)

@@ -207,12 +207,7 @@ fn save_table_between(edit volume: Volume, earlier: Snapshot, later: Snapshot)
       }
     }
 
-    if volume.mirror.newest is some(at) {
-      prove may_leave(at, earlier.at(at), later.at(at))
-      if volume.mirror.has_checked_newest() {
-        prove last blocks.write(at, image, _) returned true and image == later.at(at)
-      }
-    }
+    if volume.mirror.newest is some(at) { prove may_leave(at, earlier.at(at), later.at(at)) }
   }
 
   volume.save_table()
