@@ -28,8 +28,8 @@ retired block. If such a chip has no sound table, `mount` and `format` both fail
 and change nothing, so that the data can be recovered on a bench. To give it up and use the chip
 again, call `reformat`. Once that has begun erasing, no volume returns the old data, even if it
 fails or is cut short. It never programs a block that won't erase, so data in such a block stays on
-the chip. That data could come back only if a cut erase also undid just the decay in a lost copy of
-the table.
+the chip. That data should come back only if a cut erase also undid just the decay in a lost copy of
+the table, but see bug 2 in REVIEWS.md.
 
 | Call | What it does | Fails with |
 |-|-|-|
@@ -137,7 +137,7 @@ The faults that it's built for are those of simulated.stet:
 Reads are taken to be faithful, and there's no wear leveling or error correction. If stored bits
 decay anyway, a data block reads as `damaged`, and the loss of either table copy is survived.
 
-Three things can make a read return wrong data without failing:
+Apart from the bugs in REVIEWS.md, three things can make a read return wrong data without failing:
 - **Decay of the record while an update is unfinished,** which can leave some of its blocks old.
 - **Losing every current copy of the table.** There may be just one from a save that's cut short
   until the next write, or once the table can't be saved. `mount` then fails, unless a retired
@@ -166,9 +166,24 @@ updates of up to eight 1 KiB blocks, with about 2,000 power cuts. In an optimize
 about a second or less.
 
 ## What's proved
-**Data survives.** durability.stet proves these one call at a time, of `store`, which is all that a
-write does unless an unfinished update names its block. Each call leaves what the next one needs, so
-they hold over any run of writes, power cuts and restarts, for blocks that no update is changing:
+The proofs about what the chip holds suppose that one volume uses it at a time, and that it behaves
+as internal/snapshot.stet says:
+- Its reads are faithful, and its size and factory marks don't change.
+- A block changes only when it's erased or programmed. So decay isn't covered.
+- A write that goes wrong leaves its block as it was, as it was meant to be, or without a good
+  *seal*, which is its label and checksum. So damage that gets past the checksum isn't covered.
+
+**The last of those isn't always true, even of the simulated chip.** A second fault can happen to
+mend a block that an earlier one spoiled, and the proofs don't cover that. It's rare, but it can undo
+an acknowledged write, or change an update's outcome after a restart. REVIEWS.md has the cases.
+
+Below, the table *counts as saved* when the volume has written or found two copies of its current
+mapping.
+
+**Data survives.** durability.stet proves these of `store`, the step that writes one block. That's
+all that a write does unless an unfinished update names its block. Each step leaves what the next
+one needs, so they hold over any run of writes, power cuts and restarts, for blocks that no update
+is changing:
 - Once a write is acknowledged, `read` returns its bytes until that block is written again, unless
   the power goes during the read. No write to another block changes that, however it ends, and nor
   does a restart.
@@ -177,21 +192,13 @@ they hold over any run of writes, power cuts and restarts, for blocks that no up
 - A format that succeeds leaves a sound table, and no write ever leaves the chip without one. If a
   format fails, any table that it leaves is one that `mount` can go on from.
 
-Those proofs suppose that one volume uses the chip at a time, and that the chip does as
-`Snapshot.was_read` and `Snapshot.may_become` in internal/snapshot.stet say:
-- Its reads are faithful, and its size and factory marks don't change.
-- A block changes only when it's erased or programmed, and a save never finds that a copy of the
-  table has decayed. So decay isn't covered.
-- A write that goes wrong may leave anything in a block, except a good seal on bytes that it didn't
-  find there and didn't program. So damage that gets past the checksum isn't covered.
-
-**An update is all or nothing.** These are claims of `update`, `write` and `mount` themselves, in
-the terms of atomicity.stet, and `read` is proved to return what they say that a volume shows:
+**An update is all or nothing.** These are proved of `update`, `write` and `mount`. What a volume
+*shows* is what `read` returns, and that's proved too (atomicity.stet):
 - However an update ends, its blocks are all as the volume showed them, even if blank or damaged, or
   all new, and every other block is as it was. After a restart, the same is true, or else the
   restart shows just what it would have before the call.
-- Once an update is acknowledged, its blocks themselves hold the new contents, and the record is
-  empty.
+- Once an update of one block or more is acknowledged, its blocks themselves hold the new contents,
+  and the record is empty.
 - No update or write, however it ends, changes a block that it doesn't name, if the volume and a
   restart agree on that block. They agree on what was acknowledged, and on everything just after a
   mount. So an unfinished update never undoes a later write, and what a restart shows stays.
@@ -207,10 +214,12 @@ prover doesn't join the two, and that a new volume's record is blank is only tes
 **Writing only what has changed.** These are claims of `write_if_changed`:
 - When it succeeds, it says `:unchanged` just if the block read as those very bytes. Otherwise it
   has passed them to `write`.
-- An unchanged save writes no block but the table's and the record. If the table counts as saved,
-  and the volume isn't in doubt about an update of that block, it makes one read and no erase or
-  program, and succeeds unless the power goes in that read. However it ends, the volume reads as it
-  did, and a restart shows either the same or what it would have before.
+- An unchanged save makes one read and no erase or program, and succeeds unless the power goes in
+  that read. There are two exceptions: when the table doesn't count as saved, and when this volume
+  has failed to write or empty the record for an update of that block. Even then, it writes only the
+  table and the record.
+- However an unchanged save ends, the volume reads as it did, and a restart shows either the same or
+  what it would have before.
 - After either answer, the table counts as saved, and both the volume and a restart show the bytes.
 - It's refused as a write is, without reading or changing the chip, and otherwise fails only for a
   write's causes.
@@ -238,9 +247,9 @@ is true of one that has no update to finish, and of each single write that an up
 - A write is acknowledged only if its bytes were programmed where the block now is, and read back
   the same.
 - A write is acknowledged only while the table counts as saved, and the saved table then has every
-  block where it is. A save counts only once the same copy has been written to two different blocks
-  and read back.
-- Before a save erases anything, it reads the copy that it means to keep.
+  block where it is. Saving the table succeeds only once the same copy has been written to two
+  different blocks and read back.
+- Before a save of the table erases anything, it reads the copy that it means to keep.
 - While the table counts as saved, a write saves it again only if its block has moved.
 - `format`, and the startup line above, erase and program nothing unless the chip has no sound table
   and holds no data.
@@ -261,7 +270,7 @@ is true of one that has no update to finish, and of each single write that an up
   checked at run time.
 
 ## What's only tested
-- That either of the table's two copies may decay, even if the next save is then cut short, and
+- That either of the table's two copies may decay, even if its next save is then cut short, and
   that decayed data reads as `damaged` when more than one byte is wrong.
 - That a half-erased block reads as `damaged` when its records carry checksums of their own, of 20
   common kinds.
@@ -279,8 +288,8 @@ is true of one that has no update to finish, and of each single write that an up
   it's why the record is programmed only once it has read back blank.
 - That a marked block is never erased or programmed, that a spare is passed over only if it's bad,
   and that a retired table block stays retired after a restart.
-- That the simulated chip does what the proofs suppose (badblocks.tests). Nothing checks that of
-  your own chip.
+- That the simulated chip does what the proofs suppose, in short runs of random writes
+  (badblocks.tests). Those miss the cases in REVIEWS.md. Nothing checks it of your own chip.
 - Long runs, in test/soak.stet and test/update_soak.stet. They print their times but set no limit on
   them, and nothing checks that finding a block takes constant time, or that an ordinary write
   allocates nothing. `write_if_changed` is tested to allocate no more than a read and a write do.
@@ -288,5 +297,5 @@ is true of one that has no update to finish, and of each single write that an up
 The tests also compare a volume with a plain list of blocks, with two power cuts at every pair of
 points in two remappings, and over random lives of a chip that run until its spares or table blocks
 are gone. They cut an update at every point, with each defect in each block, and mix updates and
-`write_if_changed` into such lives. Others pin the bytes on the chip, and try large blocks, large pools and chips of more
-than 65,536 blocks.
+`write_if_changed` into such lives. Others pin the bytes on the chip, and try large blocks, large
+pools and chips of more than 65,536 blocks.
