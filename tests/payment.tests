@@ -31,7 +31,7 @@ pub fn reading(volume: Volume, block: Int) -> Reading {
     return if problem is :blank { :blank } else { :damaged }
   }
 
-  expect bytes == filled(bytes[0])
+  expect bytes == List.filled(volume.block_size(), bytes[0])
   :all(bytes[0])
 }
 

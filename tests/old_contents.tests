@@ -1,0 +1,159 @@
+// A second fault mustn't bring back old contents, by mending a block that a first one spoiled.
+// These are the ticket's cases. Each call is cut at every point, until it gets to its end.
+
+import badblocks { Change, Problem, Volume, format, mount, reformat }
+import badblocks/flash { Flash, Geometry, PowerCut }
+import badblocks/simulated { Chip }
+import ./payment { Reading }
+
+// With eight spares, its homes are 8 to 11. With five and a limit of 2, its record is at 12.
+fn new_chip(seed: Int) -> Chip {
+  Chip.new(Geometry { block_count: 20, block_size: 64 }, seed: seed)
+}
+
+fn all(value: u8) -> List<u8> { List.filled(56, value) }
+fn both(value: u8) -> List<Change> { [0, 1].map(block => Change { block, bytes: all(value) }) }
+
+// How these blocks read after a restart.
+fn shown(take chip: Chip, blocks: [Int]) -> List<Reading> {
+  with Flash = edit chip {
+    volume = mount()
+    blocks.map(block => payment.reading(volume, block))
+  }
+}
+
+// Restarts, and returns whether the write got to its end.
+fn cut_write(edit chip: Chip, block: Int, value: u8, cut: Size) -> Bool {
+  var volume = with Flash = edit chip { mount() }, is_done = true
+  chip.cut_power_after(cut)
+  with Flash = edit chip {
+    volume.write(block, all(value)) catch PowerCut(_) { is_done = false }
+  }
+
+  chip.restore_power()
+  is_done
+}
+
+// What a cut at each point leaves, of a write to this chip.
+fn after_each_cut(chip: Chip, block: Int, value: u8) -> List<Chip> {
+  var chips = List<Chip>()
+  loop {
+    var left = copy chip
+    is_done = cut_write(edit left, block, value, cut: chips.size)
+    chips.push(left)
+    if is_done { return chips }
+  }
+}
+
+// The same of an update of blocks 0 and 1 with 2s, on the volume that `prepare` leaves.
+fn after_each_update_cut(
+  seed: Int,
+  prepare: fn(edit Chip) -> Volume fails Problem | PowerCut,
+) -> List<Chip> {
+  var chips = List<Chip>(), is_done = false
+  while not is_done {
+    var chip = new_chip(seed), volume = prepare(edit chip)
+    chip.cut_power_after(chips.size)
+    is_done = true
+    with Flash = edit chip {
+      volume.update(both(2)) catch PowerCut(_) { is_done = false }
+    }
+
+    chip.restore_power()
+    chips.push(chip)
+  }
+
+  chips
+}
+
+// Block 1 was moving to a spare, and its table may be at physical block 2, with one bit wrong.
+fn after_cut_moves(seed: Int) -> List<Chip> {
+  var chip = new_chip(seed)
+  var volume = with Flash = edit chip { format(8) }
+  with Flash = edit chip { volume.write(2, all(1)) }
+  for place in 8..=11 { chip.set_defect(place, :erase_fails) }
+  with Flash = edit chip { volume.write(0, all(1)) }
+
+  chip.set_defect(1, :erase_fails)
+  chip.set_defect(2, :flipped_bit)
+  after_each_cut(chip, 1, 1)
+}
+
+fn write(edit chip: Chip, block: Int, value: u8) {
+  with Flash = edit chip {
+    var volume = mount()
+    volume.write(block, all(value))
+  }
+}
+
+test "a cut write doesn't undo an acknowledged one" {
+  set_time_limit(120s)
+  var chips = after_cut_moves(seed: each(0..200))
+  for edit chip in chips {
+    chip.set_defect(1, none)
+    write(edit chip, 2, 2)
+
+    chip.set_defect(1, :erase_fails)
+    chip.set_defect(2, :erase_ignored)
+    for left in after_each_cut(chip, 3, 1) { expect shown(left, [0, 2]) == [:all(1), :all(2)] }
+  }
+}
+
+fn before_record_moves(edit chip: Chip) -> Volume {
+  var volume = with Flash = edit chip { format(5, update_limit: 2) }
+  with Flash = edit chip {
+    for block in [0, 1] { volume.write(block, all(1)) }
+  }
+
+  chip.set_defect(12, :erase_fails)
+  chip.set_defect(0, :flipped_bit)
+  volume
+}
+
+test "the outcome of an update that a restart showed stays through a cut write" {
+  set_time_limit(120s)
+  var chips = after_each_update_cut(each(0..200), before_record_moves)
+  for edit chip in chips {
+    noted = shown(chip, [0, 1])
+    expect noted == [:all(1), :all(1)] or noted == [:all(2), :all(2)]
+
+    chip.set_defect(0, :erase_ignored)
+    for left in after_each_cut(chip, 3, 1) { expect shown(left, [0, 1]) == noted }
+  }
+}
+
+test "data that a cut reformat gave up doesn't return" {
+  var lost = new_chip(each(0..200)), earlier = [u8(0); 64], image = [u8(0); 64]
+  with Flash = edit lost {
+    var volume = format(8)
+    volume.write(0, all(1))
+    Flash.read(8, edit earlier)
+  }
+
+  for place in [0, 1] { lost.decay(place) }
+  lost.set_defect(8, :erase_fails)
+  lost.set_defect(0, :erase_ignored)
+
+  var cut = 0, is_done = false
+  while not is_done {
+    var chip = copy lost
+    chip.cut_power_after(cut)
+    cut += 1
+    with Flash = edit chip {
+      is_done = true
+      _ = reformat(8) catch PowerCut(_) { is_done = false }
+    }
+
+    chip.restore_power()
+    with Flash = edit chip {
+      Flash.read(8, edit image)
+      volume = mount() catch Problem(problem) {
+        expect not is_done and problem == if image == earlier { :table_lost } else { :no_table }
+        continue
+      }
+
+      expect volume.block_count() == 4
+      for block in 0..4 { expect volume.read(block) fails :blank }
+    }
+  }
+}
