@@ -56,8 +56,7 @@ In these rules a `write_if_changed` is a write, and "unchanged" tells me that it
   blocks.
 - `reformat` also erases the spares that aren't blank. Data in a block that won't erase stays on the
   chip, and still leads to `table_lost` if the new table is lost too.
-- A table block whose erase is reported as done is programmed, even by `reformat`. If the erase was
-  ignored, the read-back finds that out.
+- A table block is programmed only once it has read back blank. If it doesn't, it's retired.
 - `reformat` forgets which blocks were retired, and tries them again.
 - A first format that fails or is cut short never leads to `table_lost`.
 - Without a sound table, `mount` and `format` may each read the whole chip. With one, they read only

@@ -99,8 +99,9 @@ pub fn reformat(spares: Size, update_limit: Size = 0) -> Volume fails Problem | 
   claim never fails Problem.table_lost
   claim before Flash.erase(_) { mirror.load returned none }
 
-  // It programs nothing beyond the table's blocks, so never a block of data that won't erase.
+  // It programs nothing beyond the table's blocks, and never a block that won't erase.
   claim before Flash.program(target, _) { mirror.load returned none and target < table_block_count }
+  claim before Flash.program(target, _) { blocks.is_seen_blank(target) }
 
   make_volume(spares, update_limit, :give_up)
 }

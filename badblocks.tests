@@ -87,7 +87,7 @@ test "the simulated chip does what the proofs assume" (seed: u32) {
         Flash.chip.set_defect(rng.below(block_count), rng.choice(Defect.all))
       }
 
-      if rng.below(2) == 0 { Flash.chip.cut_power_after(rng.below(14)) }
+      if rng.below(2) == 0 { Flash.chip.cut_power_after(rng.below(16)) }
       chip = write_at_random(edit volume, chip, edit rng)
       read_at_random(edit volume, chip, edit rng)
     }

@@ -156,7 +156,7 @@ pub fn write(block: Size, image: [u8], edit read_back: [u8], checks_erase: Bool 
   read_back == image
 }
 
-spec fn is_seen_blank(block: Int) -> Bool {
+pub spec fn is_seen_blank(block: Int) -> Bool {
   last Flash.read(block, seen) returned _ and is_blank(seen)
 }
 

@@ -81,6 +81,9 @@ pub fn Mirror.save(edit self, current: Mapping, edit image: [u8], edit read_back
     if blocks.was_touched(target) { target < table_block_count }
   }
 
+  // It never programs over what's left of another copy.
+  claim before Flash.program(target, _) { blocks.is_seen_blank(target) }
+
   // Before it erases anything, it reads the copy that it relies on, and that's the only one that it
   // can find to have decayed.
   claim before has_decayed(block, _) { old @newest == block and Flash.erase never called }
@@ -216,7 +219,10 @@ fn Mirror.write_copy(edit self, block: TableBlock, image: [u8], edit read_back: 
   claim @retired
     == if succeeds and not result { old @retired | (u8(1) << block) } else { old @retired }
 
-  is_written = not Flash.is_marked_bad(block) and blocks.write(block, image, edit read_back)
+  // Copies are much alike. So if an erase was ignored, a cut program could mend a spoiled one, and
+  // a restart would take it.
+  is_written = not Flash.is_marked_bad(block)
+    and blocks.write(block, image, edit read_back, checks_erase: true)
   if is_written { @newest = block } else { @retired |= bit(block) }
   is_written
 }

@@ -103,7 +103,7 @@ test "a save spares an older copy, if the only newer one has decayed" {
   plant(1 - older, 2, [2])
   var (mirror, _) = restart()
   Flash.decay(1 - older)
-  Flash.cut_power_after(each(0..14))
+  Flash.cut_power_after(each(0..16))
   expect mirror.save_moves([2, 3]) fails PowerCut {}
   Flash.restore_power()
   expect [after_moves([]), after_moves([2, 3])].has(restart().1)
@@ -158,8 +158,8 @@ test "the last sound copy is kept when every other table block fails" {
 // The first cut can leave one copy behind the other. If the second save then began with the newer
 // one, a second cut would bring back a mapping that had already been replaced.
 test "power cuts in two saves running never lose the mapping that startup last found" {
-  for first_cut in 0..7 {
-    for second_cut in 0..7 {
+  for first_cut in 0..9 {
+    for second_cut in 0..9 {
       for seed in 0..4 {
         with Flash = Chip.new(geometry, seed: seed) {
           var mirror = Mirror.new(), moves = List<Size>()

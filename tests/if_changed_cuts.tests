@@ -11,12 +11,12 @@ with Flash = Chip.new(meter_chip)
 
 fn changes_so_far() -> Int { Flash.erase.calls.size + Flash.program.calls.size }
 
-// The write fails at home, fills the spare at 54 in three operations, and saves the table in seven.
+// The write fails at home, fills the spare at 54 in three operations, and saves the table in nine.
 test "unchanged bytes in a spare are acknowledged only once the table leads to them" {
   with Flash = Chip.new(meter_chip, seed: each(0..20)) {
     var volume = written_volume()
     Flash.set_defect(8, :erase_fails)
-    Flash.cut_power_after(each(4..11))
+    Flash.cut_power_after(each(4..13))
     expect volume.write(0, filled(21)) fails PowerCut {}
     Flash.restore_power()
 

@@ -9,7 +9,7 @@ import ./helpers { chip_contents, meter_chip, record }
 with Flash = Chip.new(meter_chip)
 
 // A format reads every block, erases and reads each home, and writes two copies of the table.
-const format_operations = 64 + 46 * 2 + 2 * 3
+const format_operations = 64 + 46 * 2 + 2 * 4
 
 // A reformat doesn't read the homes before it erases them.
 const reformat_operations = format_operations - 46
@@ -242,7 +242,7 @@ test "data that was given up in the pool doesn't count later" {
 
 test "reformat never programs a block that won't erase" with Flash = chip_with_lost_table() {
   earlier = chip_contents()
-  Flash.set_defect(0, :erase_fails)
+  Flash.set_defect(0, each(Defect.erase_fails, :erase_ignored))
   Flash.set_defect(15, each(Defect.erase_fails, :erase_ignored))
   expect_blank(reformat(10))
   expect chip_contents()[0] == earlier[0] and chip_contents()[15] == earlier[15]

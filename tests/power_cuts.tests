@@ -63,15 +63,15 @@ test "two power cuts, at every pair of points, lose nothing that was acknowledge
   defect = each(Defect.all)
   bad_table_block = each(0, 1)
   restarts = each(true, false)
-  for first_cut in 0..24 {
-    for second_cut in 0..20 {
-      with Flash = Chip.new(small_chip, seed: first_cut * 20 + second_cut) {
+  for first_cut in 0..28 {
+    for second_cut in 0..22 {
+      with Flash = Chip.new(small_chip, seed: first_cut * 22 + second_cut) {
         var volume = format(4), model = fill(edit volume)
         for block in [9, 12, bad_table_block] { Flash.set_defect(block, defect) }
 
         Flash.cut_power_after(first_cut)
         outcome = write_both(edit volume, edit model, 1, 20)
-        expect outcome == :acknowledged or (outcome == :cut and first_cut < 23)
+        expect outcome == :acknowledged or (outcome == :cut and first_cut < 27)
         Flash.restore_power()
         if restarts { volume = mount() }
         expect_agreement(volume, model)
@@ -80,7 +80,7 @@ test "two power cuts, at every pair of points, lose nothing that was acknowledge
         Flash.set_defect(10, defect)
         Flash.cut_power_after(second_cut)
         outcome_again = write_both(edit volume, edit model, 2, 22)
-        expect outcome_again == :acknowledged or (outcome_again == :cut and second_cut < 19)
+        expect outcome_again == :acknowledged or (outcome_again == :cut and second_cut < 21)
         Flash.restore_power()
         expect_agreement(mount(), model)
       }
@@ -91,7 +91,7 @@ test "two power cuts, at every pair of points, lose nothing that was acknowledge
 test "a format that's cut short leaves an empty volume, or a chip that can be formatted" (
   seed: u8,
 ) {
-  for cut in 0..38 {
+  for cut in 0..40 {
     with Flash = Chip.new(small_chip, seed: seed) {
       Flash.set_defect(9, :erase_fails)
       Flash.cut_power_after(cut)
@@ -146,7 +146,7 @@ test "a chip's whole life agrees with a plain list of blocks" (seed: u32) {
         Flash.decay(if rng.below(2) == 0 { one } else { other })
       }
 
-      if rng.below(3) == 0 { Flash.cut_power_after(rng.below(14)) }
+      if rng.below(3) == 0 { Flash.cut_power_after(rng.below(16)) }
       outcome = write_both(edit volume, edit model, rng.below(4), value)
       Flash.restore_power()
       match outcome {
@@ -164,7 +164,7 @@ test "a chip's whole life agrees with a plain list of blocks" (seed: u32) {
 
 test "acknowledged data survives the decay of any one table block" {
   decayed = each(0..8)
-  for cut in 0..12 {
+  for cut in 0..14 {
     with Flash = Chip.new(small_chip, seed: cut) {
       var volume = format(4), model = fill(edit volume)
       Flash.set_defect(9, :erase_fails)
@@ -182,7 +182,7 @@ test "acknowledged data survives the decay of any one table block" {
 
 test "a save that's cut short doesn't cost the only copy that hasn't decayed" {
   decayed = each(0, 1)
-  for cut in 0..12 {
+  for cut in 0..14 {
     with Flash = Chip.new(small_chip, seed: cut) {
       var volume = format(4), model = fill(edit volume)
       Flash.decay(decayed)

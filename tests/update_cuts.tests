@@ -143,7 +143,7 @@ test "a write that saves the table for a cut update leaves that update whole" {
   var chip = Chip.new(meter_chip, seed: each(0..4))
   var volume = with Flash = edit chip { written_volume() }
   chip.set_defect(50, each(Defect.all))
-  _ = cut_update(edit chip, edit volume, each(9..25))
+  _ = cut_update(edit chip, edit volume, each(9..27))
   with Flash = edit chip {
     restarts = each(true, false)
     if restarts { volume = mount() }
