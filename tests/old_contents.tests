@@ -7,9 +7,7 @@ import badblocks/simulated { Chip }
 import ./payment { Reading }
 
 // With eight spares, its homes are 8 to 11. With five and a limit of 2, its record is at 12.
-fn new_chip(seed: Int) -> Chip {
-  Chip.new(Geometry { block_count: 20, block_size: 64 }, seed: seed)
-}
+const geometry = Geometry { block_count: 20, block_size: 64 }
 
 fn all(value: u8) -> List<u8> { List.filled(56, value) }
 fn both(value: u8) -> List<Change> { [0, 1].map(block => Change { block, bytes: all(value) }) }
@@ -19,6 +17,19 @@ fn shown(take chip: Chip, blocks: [Int]) -> List<Reading> {
   with Flash = edit chip {
     volume = mount()
     blocks.map(block => payment.reading(volume, block))
+  }
+}
+
+// Whichever one bit of this physical block is flipped, a restart shows the same.
+fn expect_after_any_flip(take chip: Chip, place: Size, blocks: [Int], expected: [Reading]) {
+  var stored = [u8(0); 64]
+  chip.set_defect(place, none)
+  with Flash = edit chip { Flash.read(place, edit stored) }
+  for bit in 0..512 {
+    var flipped = copy stored
+    flipped[bit / 8] ^= u8(1 << (bit % 8))
+    with Flash = edit chip { expect Flash.erase(place) and Flash.program(place, flipped) }
+    expect shown(chip, blocks) == expected
   }
 }
 
@@ -52,7 +63,7 @@ fn after_each_update_cut(
 ) -> List<Chip> {
   var chips = List<Chip>(), is_done = false
   while not is_done {
-    var chip = new_chip(seed), volume = prepare(edit chip)
+    var chip = Chip.new(geometry, seed: seed), volume = prepare(edit chip)
     chip.cut_power_after(chips.size)
     is_done = true
     with Flash = edit chip {
@@ -68,7 +79,7 @@ fn after_each_update_cut(
 
 // Block 1 was moving to a spare, and its table may be at physical block 2, with one bit wrong.
 fn after_cut_moves(seed: Int) -> List<Chip> {
-  var chip = new_chip(seed)
+  var chip = Chip.new(geometry, seed: seed)
   var volume = with Flash = edit chip { format(8) }
   with Flash = edit chip { volume.write(2, all(1)) }
   for place in 8..=11 { chip.set_defect(place, :erase_fails) }
@@ -99,6 +110,58 @@ test "a cut write doesn't undo an acknowledged one" {
   }
 }
 
+test "a decayed bit in a cut write's table doesn't undo a later write" {
+  set_time_limit(120s)
+  var chips = after_cut_moves(seed: each(0..20))
+  block = each(2, 1)
+  for edit chip in chips {
+    chip.set_defect(1, none)
+    if block == 1 { chip.set_defect(9, none) }
+    write(edit chip, block, 2)
+    expect_after_any_flip(chip, 2, [0, block], [:all(1), :all(2)])
+  }
+}
+
+test "once a write has followed a cut one, saves and writes cost what they always have" {
+  var chips = after_cut_moves(seed: each(0..20))
+  for edit chip in chips {
+    chip.set_defect(1, none)
+    write(edit chip, 2, 2)
+    with Flash = edit chip {
+      (erases, programs) = (Flash.erase.calls.size, Flash.program.calls.size)
+      for _ in 0..100 {
+        var volume = mount()
+        expect volume.write_if_changed(2, all(2)) == :unchanged
+      }
+
+      expect Flash.erase.calls.size == erases and Flash.program.calls.size == programs
+
+      var volume = mount()
+      reads = Flash.read.calls.size
+      volume.write(2, all(3))
+      expect Flash.erase.calls.size == erases + 1 and Flash.program.calls.size == programs + 1
+      expect Flash.read.calls.size == reads + 1
+    }
+  }
+}
+
+test "a decayed bit in a table that was given up doesn't undo a write" {
+  var chip = Chip.new(geometry, seed: each(0..20))
+  var volume = with Flash = edit chip { format(8) }
+  with Flash = edit chip { volume.write(0, all(1)) }
+  chip.set_defect(9, :erase_fails)
+  with Flash = edit chip { volume.write(1, all(1)) }
+  for place in [0, 1] { chip.decay(place) }
+
+  for place in [0, 8] { chip.set_defect(place, :erase_fails) }
+  with Flash = edit chip {
+    volume = reformat(8)
+    volume.write(0, all(2))
+  }
+
+  expect_after_any_flip(chip, 0, [0, 1], [:all(2), :blank])
+}
+
 fn before_record_moves(edit chip: Chip) -> Volume {
   var volume = with Flash = edit chip { format(5, update_limit: 2) }
   with Flash = edit chip {
@@ -123,7 +186,7 @@ test "the outcome of an update that a restart showed stays through a cut write" 
 }
 
 test "data that a cut reformat gave up doesn't return" {
-  var lost = new_chip(each(0..200)), earlier = [u8(0); 64], image = [u8(0); 64]
+  var lost = Chip.new(geometry, seed: each(0..200)), earlier = [u8(0); 64], image = [u8(0); 64]
   with Flash = edit lost {
     var volume = format(8)
     volume.write(0, all(1))
