@@ -28,6 +28,21 @@ pub fn Spiteful.spoil(edit self, block: Size) {
   if @blocks[block].is_sound() { @blocks[block].flip_a_bit(edit @rng) }
 }
 
+// The chip after one bit's decay has mended this block, if that's all that it takes.
+pub fn Spiteful.after_mending(self, block: Size) -> Spiteful? {
+  target = @blocks[block]
+  meant = try target.meant.first_where(meant => bits_apart(meant, target.bytes) == 1)
+  var chip = copy self
+  chip.blocks[block].bytes = copy meant
+  chip
+}
+
+fn bits_apart(one: [u8], other: [u8]) -> Int {
+  var count = 0
+  for at, byte in one { count += (byte ^ other[at]).count_ones() }
+  count
+}
+
 // A cut may come during an operation, or between it and the read that would check it.
 type Cut = never_comes | during | after
 

@@ -29,11 +29,14 @@ fn after_restart(take chip: Spiteful) -> List<Reading> {
 
 // What a restart may show of one block.
 data Expected {
-  // What was last acknowledged or shown by a restart, and what has been tried since.
+  // What was last acknowledged, and then what has been tried since.
   allowed: List<Reading> = [:problem(:blank)],
 
-  // Whether a write has failed since then, which leaves even a restart's answer open.
+  // Whether a write has failed, which leaves even a restart's answer open.
   is_spoiled: Bool = false,
+
+  // Of those that are allowed, the ones that a restart has ruled out, unless a bit decays.
+  ruled_out: List<Reading> = [],
 }
 
 fn Expected.attempt(edit self, bytes: [u8]) { @allowed.push(:bytes(bytes)) }
@@ -41,11 +44,12 @@ fn Expected.acknowledge(edit self, bytes: [u8]) { self = Expected { allowed: [:b
 
 fn Expected.risk(edit self) {
   @allowed.extend([:problem(:blank), :problem(:damaged)])
+  @ruled_out.retain(other => other is :bytes(_))
   @is_spoiled = true
 }
 
 fn Expected.show(edit self, shown: Reading) {
-  if not @is_spoiled { @allowed = [shown] }
+  if not @is_spoiled { @ruled_out = @allowed.filter(other => other != shown) }
 }
 
 // Writes a block, saves what it already holds, or updates it and perhaps another.
@@ -92,7 +96,14 @@ fn start_again(edit chip: Spiteful) -> Volume? {
 }
 
 fn check(chip: Spiteful, model: [Expected]) {
-  for block, shown in after_restart(chip) { expect model[block].allowed.has(shown) }
+  for block, shown in after_restart(chip) {
+    expect model[block].allowed.has(shown) and not model[block].ruled_out.has(shown)
+  }
+
+  for place in 0..8 {
+    decayed = chip.after_mending(place) else continue
+    for block, shown in after_restart(decayed) { expect model[block].allowed.has(shown) }
+  }
 }
 
 // Makes a call with each value, on a volume that starts blank.
