@@ -15,7 +15,8 @@
 4. When the spares run out or the table can't be saved, my write fails and says why, and my other
    blocks stay readable.
 5. Once a chip is formatted, it always has a sound table for startup to find.
-6. The table is rewritten only for a change of mapping, or to replace a copy that's missing.
+6. The table is rewritten only for a change of mapping, to replace a copy that's missing, or to
+   outrank a spoiled one that a bit's decay could mend.
 7. Starting up as README.md shows never erases a chip that holds my data.
 8. Once `reformat` has begun erasing, no volume that later mounts returns the data that I gave up,
    including an unfinished update's. README.md gives the one limit to that.
@@ -39,7 +40,10 @@ In these rules a `write_if_changed` is a write, and "unchanged" tells me that it
 - One saved copy isn't a saved table. A write is acknowledged only while both copies hold the
   current mapping. A volume that can't get back to two refuses every write, and can still be read.
 - Startup never replaces a missing copy. If it finds just one current copy, as after a power cut in
-  mid-save, the next write saves the table first, though no mapping has changed.
+  mid-save, the next write saves the table first, though no mapping has changed. So it does if a
+  copy is wrong in just one bit, and would have as high a number if that bit decayed. One save
+  settles that, even if the spoiled copy's block won't erase.
+- `format` and `reformat` number their table above any copy that's wrong in just one bit.
 - A write that fails may spoil its own block, like one that a power cut interrupts.
 - One failed erase, program or read-back retires a block, even if the fault would have passed.
 - With no spare left, a failing block stays mapped, and each later write tries it again. Writes to

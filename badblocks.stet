@@ -97,10 +97,10 @@ pub fn format(spares: Size, update_limit: Size = 0) -> Volume fails Problem | Po
 pub fn reformat(spares: Size, update_limit: Size = 0) -> Volume fails Problem | PowerCut
     uses flash.Flash {
   claim never fails Problem.table_lost
-  claim before Flash.erase(_) { mirror.load returned none }
+  claim before Flash.erase(_) { has_found_no_table() }
 
   // It programs nothing beyond the table's blocks, and never a block that won't erase.
-  claim before Flash.program(target, _) { mirror.load returned none and target < table_block_count }
+  claim before Flash.program(target, _) { has_found_no_table() and target < table_block_count }
   claim before Flash.program(target, _) { blocks.is_seen_blank(target) }
 
   make_volume(spares, update_limit, :give_up)
@@ -112,8 +112,8 @@ internal type OldData = keep | give_up
 fn make_volume(spares: Size, update_limit: Size, old_data: OldData) -> Volume
     fails Problem | PowerCut {
   // It changes nothing unless it has looked for a table and found none.
-  claim before Flash.erase(_) { mirror.load returned none }
-  claim before Flash.program(_, _) { mirror.load returned none }
+  claim before Flash.erase(_) { has_found_no_table() }
+  claim before Flash.program(_, _) { has_found_no_table() }
 
   // Nor unless what it has read shows that there's no data to keep.
   claim before Flash.erase(_) { old_data is :give_up or has_seen_new_chip() }
@@ -123,6 +123,9 @@ fn make_volume(spares: Size, update_limit: Size, old_data: OldData) -> Volume
   // No table is saved until every block that it leads to has been erased, and read back blank.
   claim before Mirror.save(_, saved, _, _) { has_erased(saved, saved.block_count()) }
   claim before Flash.program(target, _) { target < table_block_count }
+
+  // Its table is numbered on from any dormant copy that it found, so no old one can outrank it.
+  claim before Mirror.save(copies, _, _, _) { mirror.load returned (copies, none) }
 
   // From the rest, durability.stet proves what the chip then holds.
   claim never uses Flash except [
@@ -161,13 +164,14 @@ fn make_volume(spares: Size, update_limit: Size, old_data: OldData) -> Volume
 
   // A second format would destroy the data, and forget which blocks have been retired.
   var image = new_buffer(geometry.block_size)
-  if mirror.load(geometry.block_count, edit image) is not none { fail :already_formatted }
+  (copies, found) = mirror.load(geometry.block_count, edit image)
+  if found is not none { fail :already_formatted }
   match old_data {
     :keep => if holds_data(geometry.block_count, edit image) { fail :table_lost }
     :give_up => clear_pool(table_block_count + block_count, geometry.block_count, edit image)
   }
 
-  var volume = Volume.of(Mapping.new(block_count, spares, limit), Mirror.new(), image)
+  var volume = Volume.of(Mapping.new(block_count, spares, limit), copies, image)
   for block in 0..block_count {
     invariant Flash.program never called
     invariant has_erased(volume.mapping, block)
@@ -189,6 +193,8 @@ fn clear_pool(first_spare: Size, chip_blocks: BlockCount, edit image: [u8]) {
     if not blocks.is_erased(image) { _ = blocks.erase(place, edit image) }
   }
 }
+
+spec fn has_found_no_table() -> Bool { mirror.load returned (_, none) }
 
 spec fn has_seen_new_chip() -> Bool {
   every chip: Snapshot {
@@ -217,7 +223,9 @@ pub fn mount() -> Volume fails Problem | PowerCut uses flash.Flash {
   claim every chip: Snapshot {
     if chip.was_read() and not fails PowerCut(_) {
       if chip.has_table() {
-        succeeds and result.mirror.has_chosen(result.mapping, chip, table_block_count)
+        succeeds
+          and result.mirror.has_chosen(result.mapping, chip)
+          and mirror.covers_dormant_copies(result.mirror.number, chip, table_block_count)
       } else if chip.holds_data() {
         fails Problem.table_lost
       } else {
@@ -240,7 +248,7 @@ pub fn mount() -> Volume fails Problem | PowerCut uses flash.Flash {
   }
 
   // It searches for data only if there's no table.
-  claim before holds_data(_, _) { mirror.load returned none }
+  claim before holds_data(_, _) { has_found_no_table() }
 
   claim (fails PowerCut) == (Flash.read failed PowerCut or Flash.is_marked_bad failed PowerCut)
   claim if succeeds {
@@ -249,7 +257,7 @@ pub fn mount() -> Volume fails Problem | PowerCut uses flash.Flash {
 
   geometry = Flash.geometry()
   var image = new_buffer(geometry.block_size)
-  (copies, found) = mirror.load(geometry.block_count, edit image) else {
+  (copies, some(found)) = mirror.load(geometry.block_count, edit image) else {
     fail if holds_data(geometry.block_count, edit image) { Problem.table_lost } else { :no_table }
   }
 

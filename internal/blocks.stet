@@ -73,6 +73,21 @@ pub fn is_sealed(image: [u8], label: u32) -> Bool {
     and image.load_le32(checksum_at) == checksum.of(image[..checksum_at])
 }
 
+// What a spoiled block would hold if the decay of one bit gave it a seal with this label. Nothing
+// is ever read from that, but it has to be made harmless before a write is acknowledged.
+pub fn if_mended(image: [u8], label: u32) -> List<u8>? {
+  require image.size >= seal_size
+  claim if result is some(mended) { mended.size == image.size and has_seal(mended, label) }
+
+  // This spares every mount a search of the blocks that are blank.
+  if (image.load_le32(image.size - seal_size) ^ label).count_ones() > 1 { return none }
+
+  bit = try checksum.wrong_bit(image)
+  var mended = copy image
+  mended[bit / 8] ^= u8(1) << (bit % 8)
+  if is_sealed(mended, label) { mended } else { none }
+}
+
 pub fn is_data(image: [u8]) -> Bool {
   require image.size >= seal_size
   claim result == has_data_seal(image)

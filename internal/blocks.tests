@@ -30,6 +30,28 @@ test "any flipped bit breaks a seal" {
   }
 }
 
+test "a block that's wrong in any one bit could be mended, under its own label alone" {
+  size = each(64, 67, 520, 4096)
+  intact = sealed(9, 3, size)
+  expect if_mended(intact, 3) is none
+  for bit in 0..size * 8 {
+    var image = copy intact
+    image[bit / 8] ^= u8(1 << (bit % 8))
+    expect if_mended(image, 3) == intact and if_mended(image, 2) is none
+  }
+}
+
+test "a block that's blank, or wrong in any two bits, couldn't be mended" {
+  expect if_mended(List.filled(64, u8(0xff)), each(table_label, 0x7fff_ffff)) is none
+  for second in 0..512 {
+    for first in 0..second {
+      var image = sealed(9, 3)
+      for bit in [first, second] { image[bit / 8] ^= u8(1 << (bit % 8)) }
+      expect if_mended(image, 3) is none
+    }
+  }
+}
+
 test "data that's all ones isn't taken for an erased block" {
   expect not is_erased(sealed(0xff, 0))
   expect is_erased(List.filled(64, u8(0xff)))

@@ -22,6 +22,25 @@ pub fn of(bytes: [u8]) -> u32 {
   ~tables.update_raw(0xffff_ffff, bytes)
 }
 
+// Given bytes that end with a checksum of the rest, finds a bit whose flip would make that right.
+// Bits are counted from the lowest of the first byte. In up to 512 MiB, only one can do that.
+pub fn wrong_bit(bytes: [u8]) -> Size? {
+  require bytes.size >= 4
+  claim if result is some(bit) { bit < 8 * bytes.size }
+
+  stored_at = bytes.size - 4
+  difference = of(bytes[..stored_at]) ^ bytes.load_le32(stored_at)
+
+  // A flip makes the same difference as a flip of the next bit, shifted once more.
+  var effect: u32 = 1 << 31
+  for bit in reverse 0..8 * bytes.size {
+    if effect == difference { return bit }
+    effect = (effect >> 1) ^ (polynomial * (effect & 1))
+  }
+
+  none
+}
+
 pub proof fn shows_a_wrong_byte(bytes: [u8], at: Size, byte: u8) {
   require at < bytes.size, byte != bytes[at]
   claim by_definition(bytes.with_item_at(at, byte)) != by_definition(bytes)

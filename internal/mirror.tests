@@ -20,7 +20,8 @@ fn Mirror.save_moves(edit self, moves: [Size]) -> Bool {
 
 fn find_table() -> (Mirror, Mapping)? {
   var image = [u8(0); 64]
-  load(16, edit image)
+  (mirror, found) = load(16, edit image)
+  (mirror, try found)
 }
 
 fn restart() -> (Mirror, Mapping) { find_table() else panic("no sound copy") }
@@ -65,6 +66,32 @@ test "two copies of an older table don't make the newest one complete" {
   for block in 0..3 { plant(block, 1, []) }
   plant(newer, 2, [2])
   expect restart().1 == after_moves([2]) and not restart().0.is_complete
+}
+
+test "a copy that's wrong in any one bit is outranked before the table counts as complete" {
+  number: u64 = each(4, 5, 6, 1 << 40)
+  for bit in 0..512 {
+    var image = [u8(0); 64], read_back = [u8(0); 64]
+    Mirror { ..Mirror.new(), number }.encode(after_moves([3]), edit image)
+    image[bit / 8] ^= u8(1 << (bit % 8))
+    expect blocks.write(7, image, edit read_back)
+    for block in [0, 1] { plant(block, 5, [2]) }
+
+    var (mirror, found) = restart()
+    expect found == after_moves([2]) and mirror.is_complete == (number < 5)
+    expect mirror.save_moves([2]) and mirror.number == max(number, 5) + 1
+    expect restart().0.is_complete
+  }
+}
+
+// Its number may read as all ones, and going on from that would leave none.
+test "a copy that's half erased doesn't use up numbers" {
+  var image = [u8(0); 64], read_back = [u8(0); 64]
+  Mirror { ..Mirror.new(), number: 6 }.encode(after_moves([3]), edit image)
+  image[..each(1..64)].fill(erased_byte)
+  expect blocks.write(7, image, edit read_back)
+  for block in [0, 1] { plant(block, 5, [2]) }
+  expect restart().0.is_complete and restart().0.number == 5
 }
 
 test "a sealed copy of an impossible mapping doesn't hide a sound one" {

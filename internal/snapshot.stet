@@ -76,6 +76,17 @@ pub spec fn Snapshot.is_sound(self, block: Int) -> Bool { @copy_at(block) is not
 
 pub spec fn Snapshot.number_at(self, block: Int) -> Int { number_of(@at(block)) }
 
+// The number of the copy that one bit's decay would make of this spoiled table block, or else 0.
+pub spec fn Snapshot.dormant_number_at(self, block: Int) -> Int {
+  if @marked.has(block) { 0 } else { dormant_number_of(@at(block)) }
+}
+
+pub spec fn dormant_number_of(image: [u8]) -> Int {
+  opaque
+  if not 8 <= image.size <= 1 << 48 or blocks.has_seal(image, table_label) { return 0 }
+  if blocks.if_mended(image, table_label) is some(mended) { number_of(mended) } else { 0 }
+}
+
 pub spec fn Snapshot.has_table(self) -> Bool {
   any block in 0..table_block_count { @is_sound(block) }
 }
