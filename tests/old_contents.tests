@@ -67,7 +67,12 @@ fn after_each_update_cut(
     chip.cut_power_after(chips.size)
     is_done = true
     with Flash = edit chip {
-      volume.update(both(2)) catch PowerCut(_) { is_done = false }
+      volume.update(both(2)) catch e {
+        match e {
+          PowerCut(_) => is_done = false
+          Problem(problem) => expect problem == :out_of_spares and volume.spares_left() == 0
+        }
+      }
     }
 
     chip.restore_power()
@@ -160,6 +165,54 @@ test "a decayed bit in a table that was given up doesn't undo a write" {
   }
 
   expect_after_any_flip(chip, 0, [0, 1], [:all(2), :blank])
+}
+
+// Blocks 0 and 1 have been updated with 1s, and the next record will have one bit wrong.
+fn before_spoiled_record(edit chip: Chip, spares: Size) -> Volume {
+  var volume = with Flash = edit chip { format(spares, update_limit: 2) }
+  with Flash = edit chip { volume.update(both(1)) }
+  chip.set_defect(17 - spares, :flipped_bit)
+  volume
+}
+
+test "a decayed bit in an abandoned update's record doesn't undo later writes" {
+  set_time_limit(120s)
+  var chips = after_each_update_cut(each(0..20), (edit chip) => before_spoiled_record(edit chip, 5))
+  for edit chip in chips {
+    with Flash = edit chip {
+      var volume = mount()
+      for block in [0, 1] { volume.write(block, all(3)) }
+    }
+
+    expect_after_any_flip(chip, 12, [0, 1], [:all(3), :all(3)])
+  }
+}
+
+test "a decayed bit in an abandoned update's record doesn't undo unchanged saves" {
+  set_time_limit(120s)
+  var chips = after_each_update_cut(each(0..20), (edit chip) => before_spoiled_record(edit chip, 5))
+  chips.retain(chip => shown(chip, [0, 1]) == [:all(1), :all(1)])
+  for edit chip in chips {
+    with Flash = edit chip {
+      var volume = mount()
+      for block in [0, 1] { expect volume.write_if_changed(block, all(1)) == :unchanged }
+    }
+
+    expect_after_any_flip(chip, 12, [0, 1], [:all(1), :all(1)])
+  }
+}
+
+test "a spoiled record that won't erase can refuse only writes to its own blocks" {
+  set_time_limit(120s)
+  var chips = after_each_update_cut(each(0..20), (edit chip) => before_spoiled_record(edit chip, 0))
+  for edit chip in chips {
+    chip.set_defect(17, :erase_fails)
+    write(edit chip, 3, 3)
+    expect shown(chip, [3]) == [:all(3)]
+
+    write(edit chip, 0, 3) catch :out_of_spares { continue }
+    expect_after_any_flip(chip, 17, [0, 3], [:all(3), :all(3)])
+  }
 }
 
 fn before_record_moves(edit chip: Chip) -> Volume {
