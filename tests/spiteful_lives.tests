@@ -100,7 +100,7 @@ fn check(chip: Spiteful, model: [Expected]) {
     expect model[block].allowed.has(shown) and not model[block].ruled_out.has(shown)
   }
 
-  for place in 0..8 {
+  for place in 0..chip_blocks {
     decayed = chip.after_mending(place) else continue
     for block, shown in after_restart(decayed) { expect model[block].allowed.has(shown) }
   }
@@ -116,6 +116,13 @@ fn use(edit chip: Spiteful, take first: Volume, values: [Int], edit rng: random.
     }
 
     check(chip, model)
+
+    // Sometimes the decay stays, and the volume that's mounted goes on.
+    if chip.after_mending(rng.below(chip_blocks)) is some(decayed) {
+      chip = decayed
+      for edit expected in model { expected.ruled_out.clear() }
+    }
+
     if rng.below(3) > 0 {
       volume = with Flash = edit chip { mount() }
       for block, shown in after_restart(chip) { model[block].show(shown) }
