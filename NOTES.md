@@ -73,8 +73,10 @@ In these rules a `write_if_changed` is a write, and "unchanged" tells me that it
   one of its blocks. Other writes leave it alone.
 - An unchanged `write_if_changed` first makes sure that a restart would show its bytes too. It saves
   the table if that isn't in two copies, and empties the record if an update that names its block
-  failed on this volume while the record was being written. If it can't, it fails as a write would.
-  It leaves any other unfinished update alone.
+  failed on this volume while the record was being written, or startup found its record wrong in
+  just one bit. If it can't, it fails as a write would. It leaves any other unfinished update alone.
+- A record that's wrong in just one bit reads as no update, but its update counts as unfinished. So
+  it's emptied before one of its blocks is written, and if it can't be, that write fails.
 - If a volume shows an unfinished update as old, finishing it keeps it old, even if a restart would
   have shown it as new.
 - Only a real restart fixes a failed update's outcome. A second volume that's mounted just to look

@@ -34,6 +34,22 @@ spec fn Volume.recorded(self, history: History) -> [u32] {
   record_in(@now(history).at(@block_count()), @block_count(), @update_limit())
 }
 
+spec fn Volume.has_sound_record(self, history: History) -> Bool {
+  blocks.has_seal(@now(history).at(@block_count()), @block_count())
+}
+
+// Its unfinished update is the one that's recorded, or that would be if one bit's decay mended the
+// record. Only the first is committed.
+spec fn Volume.has_loaded_record(self, history: History) -> Bool {
+  if @is_committed {
+    @has_sound_record(history) and @unfinished == @recorded(history)
+  } else {
+    @recorded(history).is_empty()
+      and @unfinished
+        == dormant_record_in(@now(history).at(@block_count()), @block_count(), @update_limit())
+  }
+}
+
 // What this volume reads.
 spec fn Volume.view(self, history: History) -> View {
   redirected = if @is_committed { @unfinished } else { [] }

@@ -16,7 +16,7 @@ part updates, durability, atomicity, proofs/write
 
 import ./flash { BlockCount, BlockSize, Flash, PowerCut }
 import ./internal/blocks { seal_size }
-import ./internal/history { History, Images, View, Write, record_in }
+import ./internal/history { History, Images, View, Write, dormant_record_in, record_in }
 import ./internal/journal
 import ./internal/mapping { Mapping, UpdateLimit, journal_size, table_block_count }
 import ./internal/mirror { Mirror, has_found_decay, has_room }
@@ -60,7 +60,7 @@ pub unique type Volume {
   mapping: Mapping,
   mirror: Mirror,
 
-  // The blocks of an unfinished update, which the journal's record may name.
+  // The blocks of an unfinished update, which the journal's record may name, now or after decay.
   unfinished: List<u32> = [],
 
   // Whether the record is known to name them. If so, they're read from their slots.
@@ -245,6 +245,10 @@ pub fn mount() -> Volume fails Problem | PowerCut uses flash.Flash {
         and result.view(history).is_same_as(previous.restart_view(earlier))
         and result.restart_view(history).is_same_as(previous.restart_view(earlier))
     }
+  }
+
+  claim every history: History {
+    if succeeds and is_following(history) { result.has_loaded_record(history) }
   }
 
   // It searches for data only if there's no table.
@@ -447,6 +451,11 @@ pub fn Volume.write(edit self, block: Int, bytes: [u8]) fails Problem | PowerCut
     }
   }
 
+  // If a spoiled record might have named the block, a sound one has taken its place.
+  claim every history: History {
+    if is_following(history) and succeeds and not is_ordinary { @has_sound_record(history) }
+  }
+
   if not 0 <= block < @block_count() { fail :no_such_block }
   if bytes.size != @block_size() { fail :wrong_size }
 
@@ -509,6 +518,12 @@ pub fn Volume.write_if_changed(edit self, block: Int, bytes: [u8]) -> Comparison
         and if succeeds {
           @view(history).has(block, bytes) and @restart_view(history).has(block, bytes)
         }
+    }
+  }
+
+  claim every history: History {
+    if is_following(history) and succeeds and was.is_unfinished(block) and not was.is_committed {
+      @has_sound_record(history)
     }
   }
 

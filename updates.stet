@@ -164,6 +164,13 @@ fn Volume.finish_update(edit self) {
     }
   }
 
+  // It leaves no spoiled record for decay to mend.
+  claim every history: History {
+    if is_following(history) and succeeds and not was.unfinished.is_empty() {
+      @has_sound_record(history)
+    }
+  }
+
   // Calling one off writes nothing but the record.
   claim before Volume.store(_, target, _, _) { was.is_committed or target == was.block_count() }
 
@@ -249,6 +256,7 @@ fn Volume.store_record(edit self, named: [u32]) {
         and (@recorded(history) == named
           or (fails
             and (@recorded(history).is_empty() or @recorded(history) == was.recorded(history))))
+        and if succeeds { @has_sound_record(history) }
     }
   }
 
@@ -257,22 +265,21 @@ fn Volume.store_record(edit self, named: [u32]) {
 }
 
 // Picks up an update that was committed before a restart. A record that's blank or damaged was
-// never finished, or was being emptied, so either way the blocks themselves are right.
+// never finished, or was being emptied, so either way the blocks themselves are right. But if one
+// bit's decay could mend it, its update still has to be called off before those are written.
 fn Volume.load_record(edit self) {
-  proved require @unfinished.is_empty()
+  proved require @unfinished.is_empty(), not @is_committed
   claim (fails PowerCut) == (Flash.read failed PowerCut)
   claim every history: History {
-    if succeeds and is_following(history) {
-      @unfinished == @recorded(history) and (@is_committed or @unfinished.is_empty())
-    }
+    if succeeds and is_following(history) { @has_loaded_record(history) }
   }
 
   if @update_limit() == 0 { return }
   record = @mapping.record_block()
-  image = @fetch(record)
-  if not blocks.is_sealed(image, u32(record)) { return }
+  var image = @fetch(record)
+  @is_committed = blocks.is_sealed(image, u32(record))
+  if not @is_committed { image = blocks.if_mended(image, u32(record)) else return }
   @unfinished = journal.decode(image[..@block_size()], @block_count(), @mapping.update_limit)
-  @is_committed = true
 }
 
 // Reads any of the mapping's blocks, with its seal.

@@ -181,6 +181,29 @@ test "an ignored erase and a cut don't bring back a record that was half erased"
   }
 }
 
+test "a record that's wrong in any one bit is emptied just once, by a call that names its block" {
+  var (chip, _) = after_cut(committed_at, seed: 0)
+  with Flash = edit chip {
+    var record = List.filled(520, u8(0))
+    Flash.read(50, edit record)
+    bit = each(0..8 * 520)
+    record[bit / 8] ^= u8(1 << (bit % 8))
+    expect Flash.erase(50) and Flash.program(50, record)
+
+    var volume = mount()
+    erases = Flash.erase_count(50)
+    volume.write(5, filled(6))
+    expect outcome(volume) == all_old() and Flash.erase_count(50) == erases
+
+    volume.write(bit % 3, filled(21))
+    expect Flash.erase_count(50) == erases + 1
+
+    volume = mount()
+    for block in 0..3 { volume.write(block, filled(22)) }
+    expect Flash.erase_count(50) == erases + 1
+  }
+}
+
 test "a slot that decays before its update is finished leaves its block damaged" {
   var (chip, _) = after_cut(committed_at, seed: 0)
   chip.decay(53)

@@ -40,6 +40,7 @@ test "an update of any size costs that, before or after a restart" {
 test "after an update, a write and a read cost what they always have" {
   var volume = written_volume()
   volume.update(the_update())
+  if each(false, true) { Flash.decay(50) }
   if each(true, false) { volume = mount() }
   Flash.cut_power_after(3 + 1)
   volume.write(0, filled(21))
