@@ -273,3 +273,32 @@ test "data that a cut reformat gave up doesn't return" {
     }
   }
 }
+
+// A copy of the table begins with its number, and the erase may stop just after that.
+test "a cut erase doesn't mend the table of an update that a restart showed as old" {
+  var chip = Chip.new(geometry)
+  with Flash = edit chip { _ = format(5, update_limit: 2) }
+  for block in [0, 1] { write(edit chip, block, 1) }
+  for _ in 0..each(252..=254) {
+    chip.decay(1)
+    write(edit chip, 3, 1)
+  }
+
+  // The record moves to a spare. The cut comes as the first copy of the table is read back.
+  var volume = with Flash = edit chip { mount() }, stray = [u8(0xff); 64]
+  chip.set_defect(12, :erase_fails)
+  chip.cut_power_after(14)
+  with Flash = edit chip { expect volume.update(both(2)) fails PowerCut {} }
+  chip.restore_power()
+
+  // That copy has one bit wrong, as `flipped_bit` might have left it.
+  stray[0] = 0xfb
+  with Flash = edit chip { expect Flash.program(1, stray) }
+  noted = shown(chip, [0, 1])
+  for _ in 0..2000 {
+    chip.decay(19)  // This spare is unused, so it only changes how the erase is torn.
+    var left = copy chip
+    _ = cut_write(edit left, 3, 2, cut: 1)
+    expect shown(left, [0, 1]) == noted
+  }
+}
