@@ -207,6 +207,19 @@ test "power cuts in two saves running never lose the mapping that startup last f
   }
 }
 
+test "an erase that gets through a copy's first bytes leaves no seal, whatever was wrong in them" {
+  var mirror = Mirror { ..Mirror.new(), number: each(0, (1 << 16) - 300, (1 << 32) - 300) }
+  var image = [u8(0); 64]
+  for _ in 0..600 {
+    expect mirror.save_moves([2])
+    Flash.read(0, edit image)
+    for at in 0..64 {
+      image[at] = erased_byte
+      expect not blocks.is_sealed(image, table_label)
+    }
+  }
+}
+
 test "a copy's number never wraps around" {
   var mirror = Mirror { ..Mirror.new(), number: u64.max_value() - 1 }
   expect mirror.save_moves([0]) and not mirror.save_moves([0, 1])
