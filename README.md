@@ -261,7 +261,7 @@ is true of one that has no update to finish, and of each single write that an up
 **Failures.**
 - A write fails only for a bad block number or size, for a power cut, with `out_of_spares` when a
   block has failed and no spare is left, or with `table_not_saved` when fewer than two table blocks
-  are left or all 2^64 numbers are used.
+  are left or its 64-bit numbers have run out.
 - A format fails with `too_many_blocks` just when its limit is above 8.
 - A write uses spares only if the block's own place has failed. The search for a spare and the
   saving of the table always end, if the driver's calls do.

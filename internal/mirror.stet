@@ -50,7 +50,9 @@ pub spec fn has_room(block_size: Int, current: Mapping) -> Bool {
 pub fn Mirror.blocks_left(self) -> Int { table_block_count - @retired.count_ones() }
 
 // Fewer than two table blocks are left, or no numbers are.
-pub spec fn Mirror.is_worn_out(self) -> Bool { @blocks_left() < 2 or @number == u64.max_value() }
+pub spec fn Mirror.is_worn_out(self) -> Bool {
+  @blocks_left() < 2 or @number >= u64.max_value() - 1
+}
 
 // Writes two copies, one after the other, and returns false if it runs out of table blocks. Until
 // it returns true, a restart may find either this mapping or an earlier one.
@@ -113,7 +115,7 @@ pub fn Mirror.save(edit self, current: Mapping, edit image: [u8], edit read_back
       if blocks.was_touched(target) { target < table_block_count }
     }
 
-    @number = @number.checked_add(1) else return false
+    @number = number_after(@number) else return false
     @encode(current, edit image)
 
     first = @next_block() else return false
@@ -123,6 +125,14 @@ pub fn Mirror.save(edit self, current: Mapping, edit image: [u8], edit read_back
   }
 
   true
+}
+
+// A copy's first byte is never all ones. So an erase that's cut just after it spoils the copy, and
+// can't mend a bit that was wrong there.
+fn number_after(number: u64) -> u64? {
+  claim if result is some(next) { next > number and next % 256 != 0xff }
+
+  number.checked_add(if number % 256 == 0xfe { 2 } else { 1 })
 }
 
 // The newest copy may have decayed since it was last read. Sparing that one would let a save erase

@@ -221,7 +221,7 @@ test "an erase that gets through a copy's first bytes leaves no seal, whatever w
 }
 
 test "a copy's number never wraps around" {
-  var mirror = Mirror { ..Mirror.new(), number: u64.max_value() - 1 }
+  var mirror = Mirror { ..Mirror.new(), number: u64.max_value() - 2 }
   expect mirror.save_moves([0]) and not mirror.save_moves([0, 1])
   expect restart().1 == after_moves([0])
 }
