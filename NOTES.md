@@ -1,14 +1,15 @@
 # Notes
 
 ## Open questions about the spec
-- Should an unchanged `write_if_changed` finish an update that already shows its bytes, both on the
-  volume and after a restart? Today it doesn't, since that would rewrite the block, and if the
-  update were stuck, every call would wear its blocks and fail. So those bytes survive any power cut
-  but, like the rest of that update, not decay of the journal, until something else finishes it.
+- Does rule 11 have to hold through decay? I take that to be within the limit on unfinished updates.
+  If a restart shows one as old because its record, or the table that leads to that, is wrong in one
+  bit, the decay of that bit turns it new. Mounting can't write, so nothing can prevent that before
+  the next call. Any write or save then settles the table, but the record waits for an update, or a
+  write or save of one of its blocks. Should writes to other blocks try to empty it too?
 
 ## Rules that must always hold
 1. What I was told is written reads back as I wrote it, whenever the power is cut, until I write
-   or update that block again.
+   or update that block again. Nor does one decayed bit make it give way to older contents.
 2. A write that fails or is cut short harms no other block, and its own block never passes off
    garbage as my data, even if my records carry a common checksum of their own.
 3. No two of my blocks ever share a physical block, and none shares one with the table.
@@ -19,7 +20,7 @@
    outrank a spoiled one that a bit's decay could mend.
 7. Starting up as README.md shows never erases a chip that holds my data.
 8. Once `reformat` has begun erasing, no volume that later mounts returns the data that I gave up,
-   including an unfinished update's. README.md gives the one limit to that.
+   including an unfinished update's.
 9. `reformat` never programs a block that won't erase.
 10. Whenever the power is cut and whichever blocks fail, an update is never seen half done, and
     never spoils a block. One that fails or is cut short needn't survive decay as well.
@@ -33,6 +34,7 @@
 16. Contents that differ in any byte are never taken for the same.
 
 In these rules a `write_if_changed` is a write, and "unchanged" tells me that its bytes are written.
+Rules 1, 8, 11 and 12 hold within the limits that README.md gives under "The chip".
 
 ## Other rules that a user would notice
 - When every current copy of the table is lost, startup takes the newest sound one, even an old one
@@ -43,6 +45,8 @@ In these rules a `write_if_changed` is a write, and "unchanged" tells me that it
   mid-save, the next write saves the table first, though no mapping has changed. So it does if a
   copy is wrong in just one bit, and would have as high a number if that bit decayed. One save
   settles that, even if the spoiled copy's block won't erase.
+- In a block of over 512 MiB, the checksum can't always tell which one bit is wrong, so the layer
+  may misjudge what such a table or record would say.
 - `format` and `reformat` number their table above any copy that's wrong in just one bit.
 - A write that fails may spoil its own block, like one that a power cut interrupts.
 - One failed erase, program or read-back retires a block, even if the fault would have passed.

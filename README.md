@@ -28,8 +28,7 @@ retired block. If such a chip has no sound table, `mount` and `format` both fail
 and change nothing, so that the data can be recovered on a bench. To give it up and use the chip
 again, call `reformat`. Once that has begun erasing, no volume returns the old data, even if it
 fails or is cut short. It never programs a block that won't erase, so data in such a block stays on
-the chip. That data should come back only if a cut erase also undid just the decay in a lost copy of
-the table, but see bug 2 in REVIEWS.md.
+the chip. No table leads to it again, within the limits under "The chip".
 
 | Call | What it does | Fails with |
 |-|-|-|
@@ -48,7 +47,8 @@ Each also fails with `PowerCut` if the chip does. A volume reports its `block_co
 
 **A write that fails or is cut short may spoil its own block,** since blocks are rewritten in place.
 Until it's written again, that block reads as its old contents or its new ones, or fails as `blank`
-or `damaged`. If you can't lose the old value, use an update, even for one block.
+or `damaged`. A `damaged` block may return to an earlier write of its own, if a later fault happens
+to mend it. If you can't lose the old value, use an update, even for one block.
 
 ## Writing only what has changed
 Choose `write_if_changed` for data that you save often and that seldom changes, such as a tariff or
@@ -63,8 +63,8 @@ if volume.write_if_changed(tariff_block, tariff) == :changed { Log.line("the tar
 - **A changed block is written as by `write`,** so a failure or a power cut may spoil it. One that's
   `blank` or `damaged` always counts as changed.
 - **Either answer means that the bytes survive any power cut.** So after a call that failed, or if a
-  copy of the table is missing, even an unchanged save may first have to save the table or empty the
-  journal's record. It fails as a write would if it can't.
+  copy of the table is missing or spoiled, even an unchanged save may first have to save the table
+  or empty the journal's record. It fails as a write would if it can't.
 - **The answer is about what the block reads as now.** A call that failed may still have written its
   bytes, and trying it again then says `:unchanged`.
 
@@ -108,9 +108,10 @@ After a restart, the total is 400 cents, and the log has
   blocks, then fail with `out_of_spares`. Reads, and writes to other sound blocks, still work. So
   does an unchanged `write_if_changed`, unless it has to empty a record whose block is the bad one.
 - **An unfinished update doesn't survive decay of the journal.** If a slot decays, its block reads
-  as `damaged`. If the record does, the update may be left half done. Once an update is
-  acknowledged, the journal no longer matters. An unchanged `write_if_changed` doesn't copy an
-  update out of the journal, so use `write` for that.
+  as `damaged`. If the record does, or a table that was being saved to lead to it, the update may be
+  left half done, or turn from old to new. Once an update is acknowledged, the journal no longer
+  matters. An unchanged `write_if_changed` doesn't copy an update out of the journal, so those bytes
+  needn't survive decay. Use `write` for that.
 
 ## The chip
 | Blocks | Use |
@@ -127,7 +128,8 @@ allows `(block_size - 32) / 4` spares: 122 with 520-byte blocks, or 1,016 with 4
 The checksum is computed as CRC-32 is, but with a polynomial of the layer's own, 0xac24a0af, so that
 of `123456789` is 0x57ee5744. **A chip from an earlier version, which used CRC-32C, counts as new,**
 and the startup line above erases it. One from the last version before updates opens with a limit of
-0. That version finds no sound table on a chip whose limit is higher.
+0. That version finds no sound table on a chip whose limit is higher, and a chip that it then
+reformatted may open as the volume that was given up.
 
 The faults that it's built for are those of simulated.stet:
 - A block arrives bad, with or without the factory's mark.
@@ -137,8 +139,18 @@ The faults that it's built for are those of simulated.stet:
 Reads are taken to be faithful, and there's no wear leveling or error correction. If stored bits
 decay anyway, a data block reads as `damaged`, and the loss of either table copy is survived.
 
-Apart from the bugs in REVIEWS.md, three things can make a read return wrong data without failing:
-- **Decay of the record while an update is unfinished,** which can leave some of its blocks old.
+A second fault could also mend what a first one spoiled, and so bring back an old table or record.
+So neither is programmed where a restart would look until that block has read back blank, and
+startup looks for any that's wrong in just one bit. Such a table is outranked by a new save before
+the next write is acknowledged, and such a record is emptied before any of its blocks is written. If
+that can't be done, the write fails.
+
+So what's acknowledged never gives way to older contents, through any power cut or one decayed bit.
+Whichever outcome of an update a restart shows stays until you change those blocks, and data that a
+`reformat` gave up never comes back. Apart from the `damaged` block and the earlier version above,
+these are the limits, where a read can return wrong data without failing:
+- **Decay while an update is unfinished,** as described under "Updates".
+- **Several decayed bits,** or decay after a `reformat` that didn't finish.
 - **Losing every current copy of the table.** There may be just one from a save that's cut short
   until the next write, or once the table can't be saved. `mount` then fails, unless a retired
   table block still has an old table. It takes that one, and blocks that have moved since may return
@@ -148,7 +160,7 @@ Apart from the bugs in REVIEWS.md, three things can make a read return wrong dat
   chance about once in 2^32 times. That's the same for records that carry a common checksum of their
   own, wherever they start. Data that's built to fool it can do so every time, as can records that
   you check with the layer's own polynomial. It's no defense against tampering. A cut erase could
-  also, by a like chance, undo just the decay in a lost copy of the table. If that's in a
+  also, by a like chance, undo just the damage in a spoiled table or record. If that's in a
   `reformat`, the old table leads to blank blocks, apart from any that wouldn't erase.
 
 ## Speed
@@ -173,12 +185,12 @@ as internal/snapshot.stet says:
 - A write that goes wrong leaves its block as it was, as it was meant to be, or without a good
   *seal*, which is its label and checksum. So damage that gets past the checksum isn't covered.
 
-**The last of those isn't always true, even of the simulated chip.** A second fault can happen to
-mend a block that an earlier one spoiled, and the proofs don't cover that. It's rare, but it can undo
-an acknowledged write, or change an update's outcome after a restart. REVIEWS.md has the cases.
+**The last of those isn't always true of a data block, even on the simulated chip.** A second fault
+can happen to mend a `damaged` one, and the proofs don't cover that.
 
-Below, the table *counts as saved* when the volume has written or found two copies of its current
-mapping.
+Below, a table or record is *dormant* if the layer finds that one flipped bit would give it a good
+seal. The table *counts as saved* when the volume has written two copies of its current mapping, or
+found two with a higher number than any dormant one.
 
 **Data survives.** durability.stet proves these of `store`, the step that writes one block. That's
 all that a write does unless an unfinished update names its block. Each step leaves what the next
@@ -216,8 +228,8 @@ prover doesn't join the two, and that a new volume's record is blank is only tes
   has passed them to `write`.
 - An unchanged save makes one read and no erase or program, and succeeds unless the power goes in
   that read. There are two exceptions: when the table doesn't count as saved, and when this volume
-  has failed to write or empty the record for an update of that block. Even then, it writes only the
-  table and the record.
+  has failed to write or empty the record for an update of that block, or found it dormant. Even
+  then, it writes only the table and the record.
 - However an unchanged save ends, the volume reads as it did, and a restart shows either the same or
   what it would have before.
 - After either answer, the table counts as saved, and both the volume and a restart show the bytes.
@@ -228,13 +240,22 @@ Those suppose what the proofs of updates do. Two more steps are proved separatel
 the comparison agrees with what the volume shows, and that saving the table loses no data and leaves
 a restart looking where the volume does. The prover doesn't join those either.
 
+**Spoiled tables and records.** These steps are proved. That together they keep old contents from
+coming back is only tested, and so is finding the wrong bit.
+- A table block is programmed only once it has read back blank, so `reformat` never programs a block
+  that won't erase.
+- `mount`, `format` and `reformat` go on from a number as high as any dormant table's, and each save
+  uses a higher one.
+- `mount` takes a dormant record's blocks for an unfinished update that reads as old. A write or a
+  save of one of them succeeds only once the record is sound again.
+
 **The format on the chip.**
 - A seal covers its whole block. A block that's wrong in any one byte, or is blank, never passes.
 - A mapping of any size decodes as it was encoded.
 - `mount` takes a sound copy with the highest number, from a block that the factory hasn't marked.
-  It counts the table as saved just when a second sound copy has that number. If no copy is sound,
-  it fails with `table_lost` if the chip holds data, and otherwise with `no_table`. It never erases
-  or programs.
+  It counts the table as saved just when a second sound copy has that number, and no dormant one has
+  as high a number. If no copy is sound, it fails with `table_lost` if the chip holds data, and
+  otherwise with `no_table`. It never erases or programs.
 - `read` and `read_into` return what's sealed with the block's own number, where the block is or in
   its slot, and otherwise fail as `blank` or `damaged`. They make one read, and never erase or
   program. A `read_into` that fails leaves its buffer alone.
@@ -284,12 +305,14 @@ is true of one that has no update to finish, and of each single write that an up
   `damaged`, and that an unfinished update counts for `table_lost` and is given up by `reformat`.
 - That a changed `write_if_changed` takes just one read more than a write, and that once an
   unchanged one has saved the table or emptied the record, the next has nothing to write.
-- That an ignored erase and two cuts can't bring back an old record. The proofs suppose that, and
-  it's why the record is programmed only once it has read back blank.
+- That no cut erase or program mends a spoiled table or record. The proofs suppose that.
+- That every table or record that's wrong in one bit is found to be dormant, in blocks of up to
+  4 KiB, and that its decay then undoes nothing that's acknowledged, even after a `reformat`.
+- That once one has been outranked or emptied, later calls cost what they did before.
 - That a marked block is never erased or programmed, that a spare is passed over only if it's bad,
   and that a retired table block stays retired after a restart.
 - That the simulated chip does what the proofs suppose, in short runs of random writes
-  (badblocks.tests). Those miss the cases in REVIEWS.md. Nothing checks it of your own chip.
+  (badblocks.tests). Those miss a `damaged` block that's mended. Nothing checks it of your own chip.
 - Long runs, in test/soak.stet and test/update_soak.stet. They print their times but set no limit on
   them, and nothing checks that finding a block takes constant time, or that an ordinary write
   allocates nothing. `write_if_changed` is tested to allocate no more than a read and a write do.
@@ -297,5 +320,6 @@ is true of one that has no update to finish, and of each single write that an up
 The tests also compare a volume with a plain list of blocks, with two power cuts at every pair of
 points in two remappings, and over random lives of a chip that run until its spares or table blocks
 are gone. They cut an update at every point, with each defect in each block, and mix updates and
-`write_if_changed` into such lives. Others pin the bytes on the chip, and try large blocks, large
-pools and chips of more than 65,536 blocks.
+`write_if_changed` into such lives. More lives run on a chip whose faults mend one another whenever
+they can (tests/spiteful.tests). Others pin the bytes on the chip, and try large blocks, large pools
+and chips of more than 65,536 blocks.

@@ -1,4 +1,6 @@
 # Reviews
+Bugs 1, 2, 3, 5 and 6 have since been fixed, and tests/old_contents.tests has their cases. The owner
+accepted bugs 4 and 7 as limits, which README.md gives.
 
 ## 2027-01-06, at ee9a3fd
 I tried the library through callers that use only its public calls and the simulated chip:
