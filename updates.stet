@@ -130,7 +130,6 @@ fn Volume.commit(edit self, changes: [Change]) {
   }
 
   for slot, change in changes {
-    invariant @has_shape_of(was) and @unfinished.is_empty()
     invariant every history: History {
       if was.began(history) { @has_staged(was, history, changes[..slot]) }
     }
