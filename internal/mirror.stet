@@ -2,7 +2,7 @@
 //
 //   8 bytes   its number, which is the same in both copies and higher for each save
 //   1 byte    a bit for each table block that has been retired
-//   3 bytes   unused
+//   3 bytes   which kind of number that is (numbering.stet)
 //   the rest  the mapping, padded with ones, and then the seal
 //
 // A copy that's wrong in just one bit is *dormant*. It isn't used, but decay could mend it, and its
@@ -11,6 +11,7 @@
 import ../flash { BlockCount, BlockSize, Flash, PowerCut, erased_byte }
 import ./blocks { seal_size, table_label }
 import ./mapping { Mapping, table_block_count }
+import ./numbering { Number }
 import ./snapshot { Snapshot, is_copy_of, number_of }
 
 const retired_at = 8
@@ -21,7 +22,7 @@ pub type TableBlock = Int where 0 <= it < table_block_count
 pub type Mirror {
   // The highest number that may be on the chip. A write that was reported to fail can still leave a
   // sound copy, so a number is never used for a second attempt.
-  pub readonly number: u64,
+  pub readonly number: Number,
 
   // The block with the latest copy that's known to be sound. A save never erases it.
   pub readonly newest: TableBlock?,
@@ -50,9 +51,7 @@ pub spec fn has_room(block_size: Int, current: Mapping) -> Bool {
 pub fn Mirror.blocks_left(self) -> Int { table_block_count - @retired.count_ones() }
 
 // Fewer than two table blocks are left, or no numbers are.
-pub spec fn Mirror.is_worn_out(self) -> Bool {
-  @blocks_left() < 2 or @number >= u64.max_value() - 1
-}
+pub spec fn Mirror.is_worn_out(self) -> Bool { @blocks_left() < 2 or @number == numbering.highest }
 
 // Writes two copies, one after the other, and returns false if it runs out of table blocks. Until
 // it returns true, a restart may find either this mapping or an earlier one.
@@ -107,7 +106,7 @@ pub fn Mirror.save(edit self, current: Mapping, edit image: [u8], edit read_back
 
   // Retiring a table block changes the table, so both copies are then written again.
   while not @is_complete {
-    decreases u64.max_value() - @number
+    decreases numbering.highest - @number
     invariant @number >= old @number and has_written_copies(current, old @number, @number)
     invariant @has_kept_a_copy(old self)
     invariant if @is_complete { @has_checked_newest() and @number > old @number }
@@ -115,7 +114,7 @@ pub fn Mirror.save(edit self, current: Mapping, edit image: [u8], edit read_back
       if blocks.was_touched(target) { target < table_block_count }
     }
 
-    @number = number_after(@number) else return false
+    @number = numbering.next_after(@number) else return false
     @encode(current, edit image)
 
     first = @next_block() else return false
@@ -125,14 +124,6 @@ pub fn Mirror.save(edit self, current: Mapping, edit image: [u8], edit read_back
   }
 
   true
-}
-
-// A copy's first byte is never all ones. So an erase that's cut just after it spoils the copy, and
-// can't mend a bit that was wrong there.
-fn number_after(number: u64) -> u64? {
-  claim if result is some(next) { next > number and next % 256 != 0xff }
-
-  number.checked_add(if number % 256 == 0xfe { 2 } else { 1 })
 }
 
 // The newest copy may have decayed since it was last read. Sparing that one would let a save erase
@@ -203,7 +194,7 @@ fn Mirror.encode(self, current: Mapping, edit image: [u8]) {
   claim number_of(image) == @number and image.get(8) == @retired
 
   image.fill(erased_byte)
-  image.store_le64(0, @number)
+  numbering.store(edit image, @number)
   image[retired_at] = @retired
   current.encode(edit image[mapping_at..image.size - seal_size])
   blocks.seal(edit image, table_label)
@@ -301,7 +292,7 @@ pub fn load(chip_blocks: BlockCount, edit image: [u8]) -> (Mirror, Mapping?) fai
     }
   }
 
-  var mirror = Mirror.new(), found: Mapping? = none, highest_dormant: u64 = 0
+  var mirror = Mirror.new(), found: Mapping? = none, highest_dormant: Number = 0
   for block in 0..min(table_block_count, chip_blocks) {
     invariant if found is some(best) { has_room(image.size, best) } else { mirror == Mirror.new() }
     invariant every chip: Snapshot {
@@ -325,12 +316,12 @@ pub fn load(chip_blocks: BlockCount, edit image: [u8]) -> (Mirror, Mapping?) fai
     Flash.read(block, edit image)
     if not blocks.is_sealed(image, table_label) {
       mended = blocks.if_mended(image, table_label) else continue
-      highest_dormant = max(highest_dormant, mended.load_le64(0))
+      highest_dormant = max(highest_dormant, numbering.load(mended))
       continue
     }
 
     stored = mapping.decode(image[mapping_at..image.size - seal_size], chip_blocks) else continue
-    number = image.load_le64(0)
+    number = numbering.load(image)
     if found is none or number > mirror.number {
       mirror = Mirror { number, newest: block, retired: image[retired_at], is_complete: false }
       found = stored

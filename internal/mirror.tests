@@ -44,8 +44,14 @@ test "a copy is its number, the retired table blocks, the mapping and a seal" {
     ].join("")
 }
 
+test "a reserve number is stored as how many are left, twice, and marked by zeros" {
+  var image = [u8(0); 64]
+  Mirror { ..Mirror.new(), number: (1 << 64) + 3, retired: 1 }.encode(after_moves([]), edit image)
+  expect codec.hex(image[..12]) == "fbfffffffbffffff01000000"
+}
+
 // Puts a sound copy in a table block, whatever the others hold.
-fn plant(block: Size, number: u64, moves: [Size]) {
+fn plant(block: Size, number: Number, moves: [Size]) {
   var image = [u8(0); 64], read_back = [u8(0); 64]
   Mirror { ..Mirror.new(), number }.encode(after_moves(moves), edit image)
   expect blocks.write(block, image, edit read_back)
@@ -54,7 +60,7 @@ fn plant(block: Size, number: u64, moves: [Size]) {
 test "the copy with the highest number is taken, wherever it is" {
   older = each(0..8)
   newer = each(0..8)
-  number: u64 = each(1, 1 << 8, 1 << 32, 1 << 63)
+  number: Number = each(1, 1 << 8, 1 << 32, 1 << 63, 1 << 64, (1 << 64) + 1, numbering.highest)
   plant(older, number - 1, [])
   plant(newer, number, [2])
   (mirror, found) = restart()
@@ -69,7 +75,7 @@ test "two copies of an older table don't make the newest one complete" {
 }
 
 test "a copy that's wrong in any one bit is outranked before the table counts as complete" {
-  number: u64 = each(4, 5, 6, 1 << 40)
+  number: Number = each(4, 5, 6, 1 << 40, (1 << 64) + 5)
   for bit in 0..512 {
     var image = [u8(0); 64], read_back = [u8(0); 64]
     Mirror { ..Mirror.new(), number }.encode(after_moves([3]), edit image)
@@ -208,7 +214,8 @@ test "power cuts in two saves running never lose the mapping that startup last f
 }
 
 test "an erase that gets through a copy's first bytes leaves no seal, whatever was wrong in them" {
-  var mirror = Mirror { ..Mirror.new(), number: each(0, (1 << 16) - 300, (1 << 32) - 300) }
+  number: Number = each(0, (1 << 16) - 300, (1 << 32) - 300, (1 << 64) - 300)
+  var mirror = Mirror { ..Mirror.new(), number }
   var image = [u8(0); 64]
   for _ in 0..600 {
     expect mirror.save_moves([2])
@@ -220,8 +227,26 @@ test "an erase that gets through a copy's first bytes leaves no seal, whatever w
   }
 }
 
+// The last version could get there, by outranking what a cut had left.
+test "saves go on from the last ordinary numbers, through a cut at any point" {
+  number: Number = (1 << 64) - each(2..=4)
+  for block in [0, 1, 7] { plant(block, number, [1]) }
+  var (mirror, found) = restart()
+  expect found == after_moves([1])
+
+  Flash.cut_power_after(each(0..9))
+  expect mirror.save_moves([1, 2]) fails PowerCut {}
+  Flash.restore_power()
+  expect [after_moves([1]), after_moves([1, 2])].has(restart().1)
+  for block in 0..4 {
+    mirror = restart().0
+    expect mirror.save_moves([block])
+    expect restart().1 == after_moves([block]) and restart().0.is_complete
+  }
+}
+
 test "a copy's number never wraps around" {
-  var mirror = Mirror { ..Mirror.new(), number: u64.max_value() - 2 }
+  var mirror = Mirror { ..Mirror.new(), number: numbering.highest - 1 }
   expect mirror.save_moves([0]) and not mirror.save_moves([0, 1])
   expect restart().1 == after_moves([0])
 }

@@ -51,7 +51,9 @@ pub spec fn Snapshot.has_its_size(self) -> Bool {
 // These three restate the format of a copy of the table, which mirror.stet describes.
 pub spec fn number_of(image: [u8]) -> Int {
   opaque
-  image.le64(0) else 0
+  if image.size < 12 { return 0 }
+  if image[9] != 0 or image[10] != 0 or image[11] != 0 { return image.load_le64(0) }
+  (1 << 64) + (1 << 32) - 2 - max(image.load_le32(0), image.load_le32(4))
 }
 
 pub spec fn mapping_in(image: [u8], chip_blocks: Int) -> Mapping? {

@@ -1,0 +1,50 @@
+// Numbers the copies of the table, and keeps a number in a copy's first 12 bytes.
+//
+// A cut erase or program leaves ones where there should be zeros. So it can make an ordinary number
+// look as high as any, and that may have to be outranked. Above those is a *reserve* of numbers,
+// which no cut can raise, since they're stored as a count of how many are left:
+//
+//   bytes     an ordinary number   a reserve number
+//   0 to 7    itself               that count, twice, in case a bit of one is wrong
+//   9 to 11   all ones             zeros
+
+import ./snapshot { number_of }
+
+pub const highest_ordinary: i128 = 0xffff_ffff_ffff_ffff
+pub const highest: i128 = highest_ordinary + 0xffff_ffff
+
+pub type Number = i128 where 0 <= it <= highest
+
+// A copy's first byte is never all ones. So an erase that's cut just after it spoils the copy, and
+// can't mend a bit that was wrong there.
+pub fn next_after(number: Number) -> Number? {
+  claim if result is some(next) { next > number and next % 256 != 0xff } else { number == highest }
+
+  Number.of(number + if number % 256 == 0xfe { 2 } else { 1 })
+}
+
+pub fn store(edit image: [u8], number: Number) {
+  require image.size >= 12
+  claim number_of(image) == number
+
+  if number <= highest_ordinary {
+    image.store_le64(0, u64(number))
+    image[9..12].fill(0xff)
+  } else {
+    image.store_le32(0, u32(highest - number))
+    image.store_le32(4, u32(highest - number))
+    image[9..12].fill(0)
+  }
+}
+
+pub fn load(image: [u8]) -> Number {
+  require image.size >= 12
+  claim result == number_of(image)
+
+  is_reserve = image[9] == 0 and image[10] == 0 and image[11] == 0
+  if is_reserve {
+    highest - max(image.load_le32(0), image.load_le32(4))
+  } else {
+    image.load_le64(0)
+  }
+}
