@@ -3,7 +3,7 @@
 
 import badblocks { Volume, format, mount, reformat }
 import random
-import badblocks/flash { Flash, Geometry }
+import badblocks/flash { Flash, Geometry, erased_byte }
 import badblocks/simulated { Chip }
 import ../internal/checksum
 import ./helpers { record }
@@ -114,6 +114,24 @@ test "no run of cut tables stops a write, or lets one bit's decay undo it" {
       put(7, mended)
       expect mount().read(0) == record(value)
     }
+  }
+}
+
+// Whether the checksum stays good depends on the number that was erased, so this just makes it so.
+test "an erase of a copy's first bytes doesn't stop a write, even if its checksum stays good" {
+  count = each(5..=12)
+  with Flash = Chip.new(geometry) {
+    var volume = format(spares), image = [u8(0); 64]
+    volume.write(0, record(1))
+    Flash.read(0, edit image)
+    image[..count].fill(erased_byte)
+    image.store_le32(60, checksum.of(image[..60]))
+    put(0, image)
+
+    volume = mount()
+    expect volume.read(0) == record(1)
+    volume.write(0, record(2))
+    expect mount().read(0) == record(2) and mount().table_blocks_left() == 8
   }
 }
 
