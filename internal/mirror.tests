@@ -100,6 +100,25 @@ test "a copy that's half erased doesn't use up numbers" {
   expect restart().0.is_complete and restart().0.number == 5
 }
 
+// If the erase got one byte further, the copy says that every table block is retired.
+test "a copy whose number has been erased is passed over, however good its checksum" {
+  number: Number = each(6, (1 << 64) + 6)
+  wrong_byte = each(none, some(8), some(12), some(40), some(63))
+  for count in 8..=56 {
+    var image = [u8(0); 64], read_back = [u8(0); 64]
+    Mirror { ..Mirror.new(), number }.encode(after_moves([3]), edit image)
+    image[..count].fill(erased_byte)
+    blocks.seal(edit image, table_label)
+    if wrong_byte is some(at) { image[at] ^= 1 }
+    expect blocks.write(7, image, edit read_back)
+    for block in [0, 1] { plant(block, 5, [2]) }
+
+    var (mirror, found) = restart()
+    expect found == after_moves([2]) and mirror.is_complete and mirror.blocks_left() == 8
+    expect mirror.save_moves([2, 1]) and mirror.number == 6
+  }
+}
+
 test "a sealed copy of an impossible mapping doesn't hide a sound one" {
   impossible = each(0, 1)
   var image = [u8(0); 64], read_back = [u8(0); 64]
