@@ -189,7 +189,7 @@ pub spec fn Mirror.has_checked_newest(self) -> Bool {
 }
 
 fn Mirror.encode(self, current: Mapping, edit image: [u8]) {
-  proved require has_room(image.size, current)
+  proved require has_room(image.size, current), @number != numbering.erased
   claim is_copy_of(image, current)
   claim number_of(image) == @number and image.get(8) == @retired
 
@@ -316,12 +316,12 @@ pub fn load(chip_blocks: BlockCount, edit image: [u8]) -> (Mirror, Mapping?) fai
     Flash.read(block, edit image)
     if not blocks.is_sealed(image, table_label) {
       mended = blocks.if_mended(image, table_label) else continue
-      highest_dormant = max(highest_dormant, numbering.load(mended))
+      highest_dormant = max(highest_dormant, numbering.load(mended) else continue)
       continue
     }
 
+    number = numbering.load(image) else continue
     stored = mapping.decode(image[mapping_at..image.size - seal_size], chip_blocks) else continue
-    number = numbering.load(image)
     if found is none or number > mirror.number {
       mirror = Mirror { number, newest: block, retired: image[retired_at], is_complete: false }
       found = stored

@@ -61,7 +61,7 @@ test "the copy with the highest number is taken, wherever it is" {
   older = each(0..8)
   newer = each(0..8)
   number: Number = each(1, 1 << 8, 1 << 32, 1 << 63, 1 << 64, (1 << 64) + 1, numbering.highest)
-  plant(older, number - 1, [])
+  plant(older, if number - 1 == numbering.erased { number - 2 } else { number - 1 }, [])
   plant(newer, number, [2])
   (mirror, found) = restart()
   expect found == after_moves([2]) and mirror.newest == newer and not mirror.is_complete

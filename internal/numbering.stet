@@ -10,8 +10,9 @@
 
 import ./snapshot { number_of }
 
-pub const highest_ordinary: i128 = 0xffff_ffff_ffff_ffff
-pub const highest: i128 = highest_ordinary + 0xffff_ffff
+// What either kind reads as once it has been erased. No save uses it, and the reserve is above it.
+pub const erased: i128 = 0xffff_ffff_ffff_ffff
+pub const highest: i128 = erased + 0xffff_ffff
 
 pub type Number = i128 where 0 <= it <= highest
 
@@ -27,7 +28,7 @@ pub fn store(edit image: [u8], number: Number) {
   require image.size >= 12
   claim number_of(image) == number
 
-  if number <= highest_ordinary {
+  if number <= erased {
     image.store_le64(0, u64(number))
     image[9..12].fill(0xff)
   } else {
@@ -37,14 +38,17 @@ pub fn store(edit image: [u8], number: Number) {
   }
 }
 
-pub fn load(image: [u8]) -> Number {
+// Returns none if it has been erased. Such a copy is no copy at all, whatever its checksum says.
+pub fn load(image: [u8]) -> Number? {
   require image.size >= 12
-  claim result == number_of(image)
+  claim if result is some(number) { number == number_of(image) }
+  claim (result is none) == (number_of(image) == erased)
 
-  is_reserve = image[9] == 0 and image[10] == 0 and image[11] == 0
-  if is_reserve {
+  number: Number = if image[9] == 0 and image[10] == 0 and image[11] == 0 {
     highest - max(image.load_le32(0), image.load_le32(4))
   } else {
     image.load_le64(0)
   }
+
+  if number == erased { none } else { number }
 }

@@ -48,7 +48,7 @@ pub spec fn Snapshot.has_its_size(self) -> Bool {
   every Flash.geometry() returned geometry { geometry.block_count == @contents.size }
 }
 
-// These three restate the format of a copy of the table, which mirror.stet describes.
+// These four restate the format of a copy of the table, which mirror.stet describes.
 pub spec fn number_of(image: [u8]) -> Int {
   opaque
   if image.size < 12 { return 0 }
@@ -56,10 +56,12 @@ pub spec fn number_of(image: [u8]) -> Int {
   (1 << 64) + (1 << 32) - 2 - max(image.load_le32(0), image.load_le32(4))
 }
 
+spec fn has_erased_number(image: [u8]) -> Bool { number_of(image) == (1 << 64) - 1 }
+
 pub spec fn mapping_in(image: [u8], chip_blocks: Int) -> Mapping? {
   opaque
   if image.size < 20 or not 0 <= chip_blocks <= 1 << 31 { return none }
-  if not blocks.has_seal(image, table_label) { return none }
+  if not blocks.has_seal(image, table_label) or has_erased_number(image) { return none }
   mapping.decode(image[12..image.size - 8], chip_blocks)
 }
 
@@ -86,7 +88,8 @@ pub spec fn Snapshot.dormant_number_at(self, block: Int) -> Int {
 pub spec fn dormant_number_of(image: [u8]) -> Int {
   opaque
   if not 8 <= image.size <= 1 << 48 or blocks.has_seal(image, table_label) { return 0 }
-  if blocks.if_mended(image, table_label) is some(mended) { number_of(mended) } else { 0 }
+  mended = blocks.if_mended(image, table_label) else return 0
+  if has_erased_number(mended) { 0 } else { number_of(mended) }
 }
 
 pub spec fn Snapshot.has_table(self) -> Bool {
