@@ -78,6 +78,9 @@ pub fn is_sealed(image: [u8], label: u32) -> Bool {
 pub fn if_mended(image: [u8], label: u32) -> List<u8>? {
   require image.size >= seal_size
   claim if result is some(mended) { mended.size == image.size and has_seal(mended, label) }
+  claim if result is some(mended) {
+    any wrong in 0..image.size { mended == image.with_item_at(wrong, mended[wrong]) }
+  }
 
   // This spares every mount a search of the blocks that are blank.
   if (image.load_le32(image.size - seal_size) ^ label).count_ones() > 1 { return none }

@@ -12,7 +12,7 @@ import ../flash { BlockCount, BlockSize, Flash, PowerCut, erased_byte }
 import ./blocks { seal_size, table_label }
 import ./mapping { Mapping, table_block_count }
 import ./numbering { Number }
-import ./snapshot { Snapshot, is_copy_of, number_of }
+import ./snapshot { Snapshot, dormant_number_of, is_copy_of, number_of }
 
 const retired_at = 8
 const mapping_at = 12
@@ -193,11 +193,38 @@ fn Mirror.encode(self, current: Mapping, edit image: [u8]) {
   claim is_copy_of(image, current)
   claim number_of(image) == @number and image.get(8) == @retired
 
+  // Whatever a cut leaves of it, sound or dormant, uses up none of the reserve.
+  claim every left: List<u8> {
+    if numbering.is_left_of(left, image, -1) {
+      max(number_of(left), dormant_number_of(left)) <= max(@number, numbering.erased)
+    }
+  } by {
+    if numbering.is_left_of(left, image, -1) { leaves_the_reserve(left, image) }
+  }
+
   image.fill(erased_byte)
   numbering.store(edit image, @number)
   image[retired_at] = @retired
   current.encode(edit image[mapping_at..image.size - seal_size])
   blocks.seal(edit image, table_label)
+}
+
+proof fn leaves_the_reserve(left: [u8], whole: [u8]) {
+  require numbering.is_stored_in(whole), numbering.is_left_of(left, whole, -1)
+  claim max(number_of(left), dormant_number_of(left)) <= max(number_of(whole), numbering.erased)
+
+  numbering.a_cut_spares_the_reserve(left, whole, -1)
+  if left.size <= 1 << 48 and blocks.if_mended(left, table_label) is some(mended) {
+    prove every wrong: Int {
+      if numbering.is_left_of(mended, whole, wrong) {
+        number_of(mended) <= max(number_of(whole), numbering.erased)
+      }
+    } by {
+      if numbering.is_left_of(mended, whole, wrong) {
+        numbering.a_cut_spares_the_reserve(mended, whole, wrong)
+      }
+    }
+  }
 }
 
 fn Mirror.next_block(self) -> TableBlock? {
@@ -276,6 +303,12 @@ pub spec fn covers_dormant_copies(number: Int, chip: Snapshot, seen: Int) -> Boo
   every block in 0..seen { chip.dormant_number_at(block) <= number }
 }
 
+spec fn is_within_copies(number: Int, chip: Snapshot) -> Bool {
+  number == 0 or any block in 0..table_block_count {
+    number == chip.number_at(block) or number == chip.dormant_number_at(block)
+  }
+}
+
 // Returns the mapping in the sound copy with the highest number, or none if no copy is sound.
 // Either way, the mirror's next save outranks every copy on the chip, even a dormant one.
 pub fn load(chip_blocks: BlockCount, edit image: [u8]) -> (Mirror, Mapping?) fails PowerCut {
@@ -290,6 +323,11 @@ pub fn load(chip_blocks: BlockCount, edit image: [u8]) -> (Mirror, Mapping?) fai
         none => not chip.has_table()
       }
     }
+  }
+
+  // It goes on from no higher a number than one of those copies has.
+  claim every chip: Snapshot {
+    if succeeds and chip.was_read() { is_within_copies(result.0.number, chip) }
   }
 
   var mirror = Mirror.new(), found: Mapping? = none, highest_dormant: Number = 0
@@ -310,6 +348,10 @@ pub fn load(chip_blocks: BlockCount, edit image: [u8]) -> (Mirror, Mapping?) fai
           and (highest_dormant == 0
             or any seen in 0..block { chip.dormant_number_at(seen) == highest_dormant })
       }
+    }
+
+    invariant every chip: Snapshot {
+      if chip.was_read() { is_within_copies(mirror.number, chip) }
     }
 
     if Flash.is_marked_bad(block) { continue }

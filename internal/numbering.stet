@@ -24,9 +24,26 @@ pub fn next_after(number: Number) -> Number? {
   Number.of(number + if number % 256 == 0xfe { 2 } else { 1 })
 }
 
+// The image has a number of either kind, just as the table above shows.
+pub spec fn is_stored_in(image: [u8]) -> Bool {
+  image.size >= 12
+    and image[9] == image[10] == image[11]
+    and (image[9] == 0xff or (image[9] == 0 and image.load_le32(0) == image.load_le32(4)))
+}
+
+// Apart from one byte, `left` has a one wherever `whole` does, as after a cut erase or program.
+pub spec fn is_left_of(left: [u8], whole: [u8], wrong: Int) -> Bool {
+  left.size == whole.size and every at, byte in whole { at == wrong or (left[at] & byte) == byte }
+}
+
+pub proof fn a_cut_spares_the_reserve(left: [u8], whole: [u8], wrong: Int) {
+  require is_stored_in(whole), is_left_of(left, whole, wrong)
+  claim number_of(left) <= max(number_of(whole), erased)
+}
+
 pub fn store(edit image: [u8], number: Number) {
   require image.size >= 12
-  claim number_of(image) == number
+  claim number_of(image) == number and is_stored_in(image)
 
   if number <= erased {
     image.store_le64(0, u64(number))
