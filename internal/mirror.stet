@@ -219,10 +219,6 @@ proof fn leaves_the_reserve(left: [u8], whole: [u8]) {
       if numbering.is_left_of(mended, whole, wrong) {
         number_of(mended) <= max(number_of(whole), numbering.erased)
       }
-    } by {
-      if numbering.is_left_of(mended, whole, wrong) {
-        numbering.a_cut_spares_the_reserve(mended, whole, wrong)
-      }
     }
   }
 }
