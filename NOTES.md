@@ -1,11 +1,13 @@
 # Notes
 
 ## Open questions about the spec
-- Does rule 11 have to hold through decay? I take that to be within the limit on unfinished updates.
-  If a restart shows one as old because its record, or the table that leads to that, is wrong in one
-  bit, the decay of that bit turns it new. Mounting can't write, so nothing can prevent that before
-  the next call. Any write or save then settles the table, but the record waits for an update, or a
-  write or save of one of its blocks. Should writes to other blocks try to empty it too?
+- Do rules 17 and 18 have to hold through damage that gets past the checksum? I take that limit to
+  cover them too. A copy whose number has been erased is passed over whatever its checksum says. But
+  a cut that leaves scattered bits and a good checksum can make a copy that looks real, and says
+  that sound table blocks are retired.
+- Does an earlier version have to open every chip that this one has written? I take it that it
+  needn't, if the chip has gone on to the reserve of table numbers, which it would put in the wrong
+  order. A chip gets there only where the last version would have run out of numbers.
 
 ## Rules that must always hold
 1. What I was told is written reads back as I wrote it, whenever the power is cut, until I write
@@ -32,6 +34,9 @@
 15. Saving the same contents over and over with `write_if_changed` neither wears a block nor puts it
     at risk.
 16. Contents that differ in any byte are never taken for the same.
+17. While a chip has enough sound table blocks and spares, nothing that a cut erase or program
+    leaves stops me from writing to it, whatever the size of its blocks.
+18. Nor does it stop me from formatting or reformatting a chip that I otherwise could.
 
 In these rules a `write_if_changed` is a write, and "unchanged" tells me that its bytes are written.
 Rules 1, 8, 11 and 12 hold within the limits that README.md gives under "The chip".
@@ -45,6 +50,8 @@ Rules 1, 8, 11 and 12 hold within the limits that README.md gives under "The chi
   mid-save, the next write saves the table first, though no mapping has changed. So it does if a
   copy is wrong in just one bit, and would have as high a number if that bit decayed. One save
   settles that, even if the spoiled copy's block won't erase.
+- A copy of the table whose number reads as all ones has been erased. Startup neither takes it nor
+  outranks it, even if its checksum is good.
 - In a block of over 512 MiB, the checksum can't always tell which one bit is wrong, so the layer
   may misjudge what such a table or record would say.
 - `format` and `reformat` number their table above any copy that's wrong in just one bit.
@@ -80,7 +87,8 @@ Rules 1, 8, 11 and 12 hold within the limits that README.md gives under "The chi
   failed on this volume while the record was being written, or startup found its record wrong in
   just one bit. If it can't, it fails as a write would. It leaves any other unfinished update alone.
 - A record that's wrong in just one bit reads as no update, but its update counts as unfinished. So
-  it's emptied before one of its blocks is written, and if it can't be, that write fails.
+  it's emptied before one of its blocks is written, and if it can't be, that write fails. Writes
+  to other blocks don't empty it.
 - If a volume shows an unfinished update as old, finishing it keeps it old, even if a restart would
   have shown it as new.
 - Only a real restart fixes a failed update's outcome. A second volume that's mounted just to look

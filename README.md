@@ -145,7 +145,11 @@ startup looks for any that's wrong in just one bit. Such a table is outranked by
 the next write is acknowledged, and such a record is emptied before any of its blocks is written. If
 that can't be done, the write fails.
 
-So what's acknowledged never gives way to older contents, through any power cut or one decayed bit.
+What a cut leaves of a table can look like that too, with a number as high as any. That never stops
+a write or a format, since above the 64-bit numbers is a *reserve* of about four billion more, which
+are stored so that no cut can raise them.
+
+What's acknowledged never gives way to older contents, through any power cut or one decayed bit.
 Whichever outcome of an update a restart shows stays until you change those blocks, and data that a
 `reformat` gave up never comes back. Apart from the `damaged` block and the earlier version above,
 these are the limits, where a read can return wrong data without failing:
@@ -161,7 +165,9 @@ these are the limits, where a read can return wrong data without failing:
   own, wherever they start. Data that's built to fool it can do so every time, as can records that
   you check with the layer's own polynomial. It's no defense against tampering. A cut erase could
   also, by a like chance, undo just the damage in a spoiled table or record. If that's in a
-  `reformat`, the old table leads to blank blocks, apart from any that wouldn't erase.
+  `reformat`, the old table leads to blank blocks, apart from any that wouldn't erase. It counts as
+  such damage too if a cut erase spoils several bytes of a table, and a later decayed bit happens to
+  give that a good checksum and contents that make sense.
 
 ## Speed
 Finding a block is one array lookup, after a look at the eight blocks, at most, of any unfinished
@@ -189,8 +195,9 @@ as internal/snapshot.stet says:
 can happen to mend a `damaged` one, and the proofs don't cover that.
 
 Below, a table or record is *dormant* if the layer finds that one flipped bit would give it a good
-seal. The table *counts as saved* when the volume has written two copies of its current mapping, or
-found two with a higher number than any dormant one.
+seal. A table whose number has been erased to all ones is neither sound nor dormant. The table
+*counts as saved* when the volume has written two copies of its current mapping, or found two with a
+higher number than any dormant one.
 
 **Data survives.** durability.stet proves these of `store`, the step that writes one block. That's
 all that a write does unless an unfinished update names its block. Each step leaves what the next
@@ -249,6 +256,13 @@ coming back is only tested, and so is finding the wrong bit.
 - `mount` takes a dormant record's blocks for an unfinished update that reads as old. A write or a
   save of one of them succeeds only once the record is sound again.
 
+**A cut doesn't use up the table's numbers.** These steps are proved, for blocks of any size. That
+together they keep a chip fit to write and format is only tested.
+- Whichever of a copy's bits a cut leaves as ones, its number, sound or dormant, is below the
+  reserve or no higher than it was.
+- Startup and formatting go on from no higher a number than one that they find in a table block.
+- A save fails for want of a number only once it has reached the last one in the reserve.
+
 **The format on the chip.**
 - A seal covers its whole block. A block that's wrong in any one byte, or is blank, never passes.
 - A mapping of any size decodes as it was encoded.
@@ -282,7 +296,7 @@ is true of one that has no update to finish, and of each single write that an up
 **Failures.**
 - A write fails only for a bad block number or size, for a power cut, with `out_of_spares` when a
   block has failed and no spare is left, or with `table_not_saved` when fewer than two table blocks
-  are left or its 64-bit numbers have run out.
+  are left or its numbers have run out.
 - A format fails with `too_many_blocks` just when its limit is above 8.
 - A write uses spares only if the block's own place has failed. The search for a spare and the
   saving of the table always end, if the driver's calls do.
@@ -321,5 +335,6 @@ The tests also compare a volume with a plain list of blocks, with two power cuts
 points in two remappings, and over random lives of a chip that run until its spares or table blocks
 are gone. They cut an update at every point, with each defect in each block, and mix updates and
 `write_if_changed` into such lives. More lives run on a chip whose faults mend one another whenever
-they can (tests/spiteful.tests). Others pin the bytes on the chip, and try large blocks, large pools
-and chips of more than 65,536 blocks.
+they can (tests/spiteful.tests), and on one whose cut tables are always one bit from a good checksum
+(tests/leftovers.tests). Others pin the bytes on the chip, and try large blocks, large pools and
+chips of more than 65,536 blocks.
