@@ -1,14 +1,5 @@
 # Notes
 
-## Open questions about the spec
-- Do rules 17 and 18 have to hold through damage that gets past the checksum? I take that limit to
-  cover them too. A copy whose number has been erased is passed over whatever its checksum says. But
-  a cut that leaves scattered bits and a good checksum can make a copy that looks real, and says
-  that sound table blocks are retired.
-- Does an earlier version have to open every chip that this one has written? I take it that it
-  needn't, if the chip has gone on to the reserve of table numbers, which it would put in the wrong
-  order. A chip gets there only where the last version would have run out of numbers.
-
 ## Rules that must always hold
 1. What I was told is written reads back as I wrote it, whenever the power is cut, until I write
    or update that block again. Nor does one decayed bit make it give way to older contents.
@@ -40,6 +31,7 @@
 
 In these rules a `write_if_changed` is a write, and "unchanged" tells me that its bytes are written.
 Rules 1, 8, 11 and 12 hold within the limits that README.md gives under "The chip".
+Damage that gets past the checksum is a limit on rules 17 and 18 too.
 
 ## Other rules that a user would notice
 - When every current copy of the table is lost, startup takes the newest sound one, even an old one

@@ -147,7 +147,8 @@ that can't be done, the write fails.
 
 What a cut leaves of a table can look like that too, with a number as high as any. That never stops
 a write or a format, since above the 64-bit numbers is a *reserve* of about four billion more, which
-are stored so that no cut can raise them.
+are stored so that no cut can raise them. An earlier version needn't open a chip that has reached
+the reserve.
 
 What's acknowledged never gives way to older contents, through any power cut or one decayed bit.
 Whichever outcome of an update a restart shows stays until you change those blocks, and data that a
@@ -167,7 +168,8 @@ these are the limits, where a read can return wrong data without failing:
   also, by a like chance, undo just the damage in a spoiled table or record. If that's in a
   `reformat`, the old table leads to blank blocks, apart from any that wouldn't erase. It counts as
   such damage too if a cut erase spoils several bytes of a table, and a later decayed bit happens to
-  give that a good checksum and contents that make sense.
+  give that a good checksum and contents that make sense. Damage that gets past the checksum can
+  also stop a sound chip from being written or formatted.
 
 ## Speed
 Finding a block is one array lookup, after a look at the eight blocks, at most, of any unfinished
