@@ -3,8 +3,7 @@
 import badblocks { Change, Volume, format, mount }
 import badblocks/flash { Flash, PowerCut }
 import badblocks/simulated { Chip }
-import ./helpers { chip_contents, meter_chip }
-import ./payment { filled, reading }
+import ./helpers { chip_contents, filled, meter_chip, reading }
 
 with Flash = Chip.new(meter_chip)
 

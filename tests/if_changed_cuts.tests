@@ -4,8 +4,8 @@
 import badblocks { Change, mount }
 import badblocks/flash { Flash, PowerCut }
 import badblocks/simulated { Chip }
-import ./helpers { meter_chip }
-import ./payment { all_new, all_old, filled, outcome, the_update, written_volume }
+import ./helpers { filled, meter_chip }
+import ./payment { all_new, all_old, outcome, the_update, written_volume }
 
 with Flash = Chip.new(meter_chip)
 

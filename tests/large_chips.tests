@@ -4,7 +4,7 @@ import badblocks { Change, format, mount, reformat }
 import sim
 import badblocks/flash { Flash, Geometry, PowerCut }
 import badblocks/simulated { Chip }
-import ./helpers { record }
+import ./helpers { pattern }
 
 const large_blocks = Geometry { block_count: 16, block_size: 520 }
 const many_blocks = Geometry { block_count: 66_000, block_size: 64 }
@@ -12,7 +12,7 @@ const many_blocks = Geometry { block_count: 66_000, block_size: 64 }
 test "a block of any size reads back whole, by either call" {
   block_size = each(65, 520, 4096, 70_001)
   with Flash = Chip.new(Geometry { block_count: 16, block_size }) {
-    written = record(7, block_size - 8)
+    written = pattern(7)
     var volume = format(4), bytes = List.filled(written.size, u8(0))
     volume.write(2, written)
 
@@ -25,7 +25,7 @@ test "a block of any size reads back whole, by either call" {
 test "a save compares the whole of a block of any size, at any number" {
   (block_count, block_size) = each((66_000, 64), (16, 65), (16, 70_001))
   with Flash = Chip.new(Geometry { block_count, block_size }) {
-    var volume = format(4), bytes = record(7, block_size - 8)
+    var volume = format(4), bytes = pattern(7)
     last = volume.block_count() - 1
     for _ in 0..2 {
       expect volume.write_if_changed(last, bytes) == :changed
@@ -39,8 +39,8 @@ test "a save compares the whole of a block of any size, at any number" {
 // The test runner allocates for each call of the chip, so the count can't be 0.
 test "a save allocates no more than the read and the write that it stands for" {
   with Flash = Chip.new(large_blocks) {
-    var volume = format(4), buffer = record(0, 512)
-    (first, second) = (record(1, 512), record(2, 512))
+    var volume = format(4), buffer = pattern(0)
+    (first, second) = (pattern(1), pattern(2))
     writing = sim.bytes_allocated(() => volume.write(2, first))
     reading = sim.bytes_allocated(() => volume.read_into(2, edit buffer))
     expect sim.bytes_allocated(() => { _ = volume.write_if_changed(2, first) }) <= reading
@@ -62,17 +62,17 @@ test "a large block that's wrong in any one byte is reported" with Flash = Chip.
 
 test "a block past 65,535 keeps its spare after a restart" with Flash = Chip.new(many_blocks) {
   var volume = format(4)
-  volume.write(5, record(1))
+  volume.write(5, pattern(1))
   Flash.set_defect(volume.physical_block(65_536 + 5), :erase_fails)
-  volume.write(65_536 + 5, record(2))
+  volume.write(65_536 + 5, pattern(2))
 
   volume = mount()
-  expect volume.read(5) == record(1) and volume.read(65_536 + 5) == record(2)
+  expect volume.read(5) == pattern(1) and volume.read(65_536 + 5) == pattern(2)
 }
 
 test "a block past 65,535 isn't mistaken for a lower one" with Flash = Chip.new(many_blocks) {
   var volume = format(4), image = [u8(0); 64]
-  volume.write(5, record(1))
+  volume.write(5, pattern(1))
   Flash.read(volume.physical_block(5), edit image)
   expect Flash.program(volume.physical_block(65_536 + 5), image)
   expect volume.read(65_536 + 5) fails :damaged
@@ -92,7 +92,7 @@ test "data in the last block of a large chip is found, and can be given up" {
   with Flash = Chip.new(many_blocks) {
     var volume = format(0)
     last = volume.block_count() - 1
-    volume.write(last, record(1))
+    volume.write(last, pattern(1))
     for block in [0, 1] { Flash.decay(block) }
     expect mount() fails :table_lost
     expect reformat(each(0, 4)).block_count() > 65_536
@@ -106,8 +106,7 @@ test "a restart picks up the largest update, whatever the size of the blocks or 
   with Flash = Chip.new(Geometry { block_count, block_size }) {
     var volume = format(4, update_limit: 8)
     last = volume.block_count() - 1
-    changes =
-      List.filled_by(8, at => Change { block: last - at, bytes: record(at, block_size - 8) })
+    changes = List.filled_by(8, at => Change { block: last - at, bytes: pattern(at) })
 
     // The cut comes as the first block is erased.
     Flash.cut_power_after(8 * 3 + 4 + 1)
@@ -135,13 +134,11 @@ test "the largest pool can be used to its last spare" {
     var volume = format(spares)
     for value in 0..spares {
       Flash.set_defect(volume.physical_block(value % 3), :erase_fails)
-      volume.write(value % 3, record(value, block_size - 8))
+      volume.write(value % 3, pattern(value))
     }
 
     volume = mount()
     expect volume.spares_left() == 0
-    for value in spares - 3..spares {
-      expect volume.read(value % 3) == record(value, block_size - 8)
-    }
+    for value in spares - 3..spares { expect volume.read(value % 3) == pattern(value) }
   }
 }

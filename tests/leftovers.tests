@@ -6,7 +6,7 @@ import random
 import badblocks/flash { Flash, Geometry, erased_byte }
 import badblocks/simulated { Chip }
 import ../internal/checksum
-import ./helpers { record }
+import ./helpers { pattern }
 
 const spares = 8
 const geometry = Geometry { block_count: 20, block_size: 64 }
@@ -95,7 +95,7 @@ fn write(edit chip: Chip, edit volume: Volume, value: Int) {
     chip.set_defect(volume.physical_block(0), :erase_fails)
   }
 
-  with Flash = edit chip { volume.write(0, record(value)) }
+  with Flash = edit chip { volume.write(0, pattern(value)) }
 }
 
 test "no run of cut tables stops a write, or lets one bit's decay undo it" {
@@ -112,7 +112,7 @@ test "no run of cut tables stops a write, or lets one bit's decay undo it" {
     // It might have been in a block that won't erase, and decay there.
     with Flash = copy chip {
       put(7, mended)
-      expect mount().read(0) == record(value)
+      expect mount().read(0) == pattern(value)
     }
   }
 }
@@ -122,16 +122,16 @@ test "an erase of a copy's first bytes doesn't stop a write, even if its checksu
   count = each(5..=12)
   with Flash = Chip.new(geometry) {
     var volume = format(spares), image = [u8(0); 64]
-    volume.write(0, record(1))
+    volume.write(0, pattern(1))
     Flash.read(0, edit image)
     image[..count].fill(erased_byte)
     image.store_le32(60, checksum.of(image[..60]))
     put(0, image)
 
     volume = mount()
-    expect volume.read(0) == record(1)
-    volume.write(0, record(2))
-    expect mount().read(0) == record(2) and mount().table_blocks_left() == 8
+    expect volume.read(0) == pattern(1)
+    volume.write(0, pattern(2))
+    expect mount().read(0) == pattern(2) and mount().table_blocks_left() == 8
   }
 }
 
@@ -149,7 +149,7 @@ test "no run of cut tables stops a reformat, or lets one bit's decay undo it" {
     for image in mended {
       with Flash = copy chip {
         put(7, image)
-        expect mount().read(0) == record(round % 4)
+        expect mount().read(0) == pattern(round % 4)
       }
     }
   }

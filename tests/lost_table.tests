@@ -4,7 +4,7 @@ import badblocks { Problem, Volume, format, mount, reformat }
 import random
 import badblocks/flash { Flash, Geometry, PowerCut }
 import badblocks/simulated { Chip, Defect, Faults }
-import ./helpers { chip_contents, meter_chip, record }
+import ./helpers { chip_contents, meter_chip, pattern }
 
 with Flash = Chip.new(meter_chip)
 
@@ -19,12 +19,12 @@ fn start_up() -> Volume {
   mount() catch Problem.no_table { format(10) }
 }
 
-// Block 7 holds record(7), and both copies of the table have decayed.
+// Block 7 holds pattern(7), and both copies of the table have decayed.
 fn chip_with_lost_table(seed: Int = 0) -> Chip {
   var chip = Chip.new(meter_chip, seed: seed)
   with Flash = edit chip {
     var volume = format(10)
-    volume.write(7, record(7, 512))
+    volume.write(7, pattern(7))
   }
 
   for block in [0, 1] { chip.decay(block) }
@@ -48,7 +48,7 @@ test "startup leaves a chip alone if it has data and no table" with Flash = chip
 test "data that's only in a spare counts" {
   var volume = format(10)
   Flash.set_defect(15, :erase_fails)
-  volume.write(7, record(7, 512))
+  volume.write(7, pattern(7))
   expect volume.physical_block(7) == 54
   for block in [0, 1] { Flash.decay(block) }
   expect mount() fails :table_lost
@@ -56,9 +56,9 @@ test "data that's only in a spare counts" {
 
 test "data that's only in a retired block counts" {
   var volume = format(10)
-  volume.write(7, record(1, 512))
+  volume.write(7, pattern(1))
   Flash.set_defect(15, :erase_fails)
-  volume.write(7, record(2, 512))
+  volume.write(7, pattern(2))
   for block in [0, 1, 54] { Flash.decay(block) }
   expect mount() fails :table_lost
 }
@@ -148,9 +148,9 @@ test "reformat gives up the data, but only once" with Flash = chip_with_lost_tab
   expect volume.spares_left() == 10
 
   volume = mount()
-  volume.write(7, record(8, 512))
+  volume.write(7, pattern(8))
   expect reformat(10) fails :already_formatted
-  expect volume.read(7) == record(8, 512) and mount().read(7) == record(8, 512)
+  expect volume.read(7) == pattern(8) and mount().read(7) == pattern(8)
 }
 
 test "reformat works on a new chip too" { expect_blank(reformat(10)) }
@@ -184,7 +184,7 @@ test "no volume returns the old data, however a reformat ends" (seed: u32) {
     var volume = format(8)
     for value in 0..24 {
       if rng.below(6) == 0 { Flash.set_defect(rng.between(8, 23), rng.choice(Defect.all)) }
-      volume.write(value % 8, record(value)) catch :out_of_spares {}
+      volume.write(value % 8, pattern(value)) catch :out_of_spares {}
     }
 
     for block in [0, 1] { Flash.decay(block) }
@@ -206,9 +206,9 @@ test "no volume returns the old data, however a reformat ends" (seed: u32) {
 // A cut erase may leave any part of its work done, even just the bit that had decayed.
 test "an old table that a cut reformat happens to mend leads to no data" {
   var volume = format(10), table = [u8(0); 520], stray = [u8(0xff); 520]
-  volume.write(3, record(3, 512))
+  volume.write(3, pattern(3))
   for place in [15, 54] { Flash.set_defect(place, :erase_fails) }
-  volume.write(7, record(7, 512))
+  volume.write(7, pattern(7))
   expect volume.physical_block(7) == 55
   for place in [15, 54] { Flash.set_defect(place, none) }
   Flash.read(0, edit table)
@@ -232,7 +232,7 @@ test "data that was given up in the pool doesn't count later" {
   var volume = format(10)
   Flash.set_defect(15, :erase_fails)
   Flash.mark_bad(54)
-  volume.write(7, record(7, 512))
+  volume.write(7, pattern(7))
   Flash.set_defect(15, none)
   for block in [0, 1] { Flash.decay(block) }
   expect reformat(10).spares_left() == 10

@@ -4,20 +4,26 @@
 import badblocks { Change, Problem, Volume, format, mount, reformat }
 import badblocks/flash { Flash, Geometry, PowerCut }
 import badblocks/simulated { Chip }
-import ./payment { Reading }
+import ./helpers { Reading, filled, reading }
 
 // With eight spares, its homes are 8 to 11. With five and a limit of 2, its record is at 12.
 const geometry = Geometry { block_count: 20, block_size: 64 }
 
-fn all(value: u8) -> List<u8> { List.filled(56, value) }
-fn both(value: u8) -> List<Change> { [0, 1].map(block => Change { block, bytes: all(value) }) }
+fn both(value: u8) -> List<Change> { [0, 1].map(block => Change { block, bytes: filled(value) }) }
 
 // How these blocks read after a restart.
 fn shown(take chip: Chip, blocks: [Int]) -> List<Reading> {
   with Flash = edit chip {
     volume = mount()
-    blocks.map(block => payment.reading(volume, block))
+    blocks.map(block => reading(volume, block))
   }
+}
+
+// How a restart shows an update of blocks 0 and 1 from 1s to 2s, which has to be old or new.
+fn whole_outcome(chip: Chip) -> List<Reading> {
+  found = shown(chip, [0, 1])
+  expect found == [:all(1), :all(1)] or found == [:all(2), :all(2)]
+  found
 }
 
 // Whichever one bit of this physical block is flipped, a restart shows the same.
@@ -38,7 +44,7 @@ fn cut_write(edit chip: Chip, block: Int, value: u8, cut: Size) -> Bool {
   var volume = with Flash = edit chip { mount() }, is_done = true
   chip.cut_power_after(cut)
   with Flash = edit chip {
-    volume.write(block, all(value)) catch PowerCut(_) { is_done = false }
+    volume.write(block, filled(value)) catch PowerCut(_) { is_done = false }
   }
 
   chip.restore_power()
@@ -86,9 +92,9 @@ fn after_each_update_cut(
 fn after_cut_moves(seed: Int) -> List<Chip> {
   var chip = Chip.new(geometry, seed: seed)
   var volume = with Flash = edit chip { format(8) }
-  with Flash = edit chip { volume.write(2, all(1)) }
+  with Flash = edit chip { volume.write(2, filled(1)) }
   for place in 8..=11 { chip.set_defect(place, :erase_fails) }
-  with Flash = edit chip { volume.write(0, all(1)) }
+  with Flash = edit chip { volume.write(0, filled(1)) }
 
   chip.set_defect(1, :erase_fails)
   chip.set_defect(2, :flipped_bit)
@@ -98,7 +104,7 @@ fn after_cut_moves(seed: Int) -> List<Chip> {
 fn write(edit chip: Chip, block: Int, value: u8) {
   with Flash = edit chip {
     var volume = mount()
-    volume.write(block, all(value))
+    volume.write(block, filled(value))
   }
 }
 
@@ -136,14 +142,14 @@ test "once a write has followed a cut one, saves and writes cost what they alway
       (erases, programs) = (Flash.erase.calls.size, Flash.program.calls.size)
       for _ in 0..100 {
         var volume = mount()
-        expect volume.write_if_changed(2, all(2)) == :unchanged
+        expect volume.write_if_changed(2, filled(2)) == :unchanged
       }
 
       expect Flash.erase.calls.size == erases and Flash.program.calls.size == programs
 
       var volume = mount()
       reads = Flash.read.calls.size
-      volume.write(2, all(3))
+      volume.write(2, filled(3))
       expect Flash.erase.calls.size == erases + 1 and Flash.program.calls.size == programs + 1
       expect Flash.read.calls.size == reads + 1
     }
@@ -153,15 +159,15 @@ test "once a write has followed a cut one, saves and writes cost what they alway
 test "a decayed bit in a table that was given up doesn't undo a write" {
   var chip = Chip.new(geometry, seed: each(0..20))
   var volume = with Flash = edit chip { format(8) }
-  with Flash = edit chip { volume.write(0, all(1)) }
+  with Flash = edit chip { volume.write(0, filled(1)) }
   chip.set_defect(9, :erase_fails)
-  with Flash = edit chip { volume.write(1, all(1)) }
+  with Flash = edit chip { volume.write(1, filled(1)) }
   for place in [0, 1] { chip.decay(place) }
 
   for place in [0, 8] { chip.set_defect(place, :erase_fails) }
   with Flash = edit chip {
     volume = reformat(8)
-    volume.write(0, all(2))
+    volume.write(0, filled(2))
   }
 
   expect_after_any_flip(chip, 0, [0, 1], [:all(2), :blank])
@@ -181,7 +187,7 @@ test "a decayed bit in an abandoned update's record doesn't undo later writes" {
   for edit chip in chips {
     with Flash = edit chip {
       var volume = mount()
-      for block in [0, 1] { volume.write(block, all(3)) }
+      for block in [0, 1] { volume.write(block, filled(3)) }
     }
 
     expect_after_any_flip(chip, 12, [0, 1], [:all(3), :all(3)])
@@ -191,11 +197,13 @@ test "a decayed bit in an abandoned update's record doesn't undo later writes" {
 test "a decayed bit in an abandoned update's record doesn't undo unchanged saves" {
   set_time_limit(120s)
   var chips = after_each_update_cut(each(0..20), (edit chip) => before_spoiled_record(edit chip, 5))
-  chips.retain(chip => shown(chip, [0, 1]) == [:all(1), :all(1)])
   for edit chip in chips {
+    if whole_outcome(chip) != [:all(1), :all(1)] { continue }
     with Flash = edit chip {
       var volume = mount()
-      for block in [0, 1] { expect volume.write_if_changed(block, all(1)) == :unchanged }
+      for block in [0, 1] {
+        expect volume.write_if_changed(block, filled(1)) == :unchanged
+      }
     }
 
     expect_after_any_flip(chip, 12, [0, 1], [:all(1), :all(1)])
@@ -218,7 +226,7 @@ test "a spoiled record that won't erase can refuse only writes to its own blocks
 fn before_record_moves(edit chip: Chip) -> Volume {
   var volume = with Flash = edit chip { format(5, update_limit: 2) }
   with Flash = edit chip {
-    for block in [0, 1] { volume.write(block, all(1)) }
+    for block in [0, 1] { volume.write(block, filled(1)) }
   }
 
   chip.set_defect(12, :erase_fails)
@@ -230,9 +238,7 @@ test "the outcome of an update that a restart showed stays through a cut write" 
   set_time_limit(120s)
   var chips = after_each_update_cut(each(0..200), before_record_moves)
   for edit chip in chips {
-    noted = shown(chip, [0, 1])
-    expect noted == [:all(1), :all(1)] or noted == [:all(2), :all(2)]
-
+    noted = whole_outcome(chip)
     chip.set_defect(0, :erase_ignored)
     for left in after_each_cut(chip, 3, 1) { expect shown(left, [0, 1]) == noted }
   }
@@ -242,7 +248,7 @@ test "data that a cut reformat gave up doesn't return" {
   var lost = Chip.new(geometry, seed: each(0..200)), earlier = [u8(0); 64], image = [u8(0); 64]
   with Flash = edit lost {
     var volume = format(8)
-    volume.write(0, all(1))
+    volume.write(0, filled(1))
     Flash.read(8, edit earlier)
   }
 
@@ -294,7 +300,7 @@ test "a cut erase doesn't mend the table of an update that a restart showed as o
   // That copy has one bit wrong, as `flipped_bit` might have left it.
   stray[0] = 0xfb
   with Flash = edit chip { expect Flash.program(1, stray) }
-  noted = shown(chip, [0, 1])
+  noted = whole_outcome(chip)
   for _ in 0..2000 {
     chip.decay(19)  // This spare is unused, so it only changes how the erase is torn.
     var left = copy chip

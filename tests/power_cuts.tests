@@ -5,7 +5,7 @@ import random
 import badblocks/flash { Flash, Geometry, PowerCut }
 import badblocks/simulated { Chip, Defect, Faults }
 import ../internal/blocks
-import ./helpers { record, small_chip }
+import ./helpers { pattern, small_chip }
 
 // What the spec lets one block hold: its acknowledged value, or after writes that didn't finish,
 // any of theirs, or nothing readable.
@@ -15,7 +15,7 @@ type Outcome = acknowledged | refused(Problem) | cut
 
 fn write_both(edit volume: Volume, edit model: [Expected], block: Size, value: Int) -> Outcome {
   model[block].unfinished.push(value)
-  volume.write(block, record(value, volume.block_size())) catch e {
+  volume.write(block, pattern(value)) catch e {
     match e {
       PowerCut(_) => return :cut
       Problem(problem) => return :refused(problem)
@@ -41,9 +41,8 @@ fn expect_agreement(volume: Volume, model: [Expected]) {
       continue
     }
 
-    size = volume.block_size()
-    expect (expected.acknowledged is some(value) and bytes == record(value, size))
-      or expected.unfinished.any(attempt => bytes == record(attempt, size))
+    expect (expected.acknowledged is some(value) and bytes == pattern(value))
+      or expected.unfinished.any(attempt => bytes == pattern(attempt))
   }
 }
 

@@ -1,9 +1,9 @@
 // Old contents never come back, over random lives of a chip whose faults mend one another.
 
-import badblocks { Change, Problem, Volume, mount, reformat }
+import badblocks { Change, Volume, mount, reformat }
 import random
 import badblocks/flash { Flash }
-import ./helpers { record }
+import ./helpers { Reading, pattern, reading, readings }
 import ./spiteful { Spiteful }
 
 // After the table's blocks come three homes, the record, two slots and the spares.
@@ -12,25 +12,14 @@ const update_limit = 2
 const spares = 8
 const chip_blocks = 8 + block_count + 1 + update_limit + spares
 
-type Reading = bytes(List<u8>) | problem(Problem)
-
-fn reading(volume: Volume, block: Int) -> Reading {
-  Reading.bytes(volume.read(block)) catch Problem(problem) { :problem(problem) }
-}
-
 fn after_restart(take chip: Spiteful) -> List<Reading> {
-  with Flash = edit chip {
-    volume = mount()
-    var view = List<Reading>()
-    for block in 0..block_count { view.push(reading(volume, block)) }
-    view
-  }
+  with Flash = edit chip { readings(mount()) }
 }
 
 // What a restart may show of one block.
 data Expected {
   // What was last acknowledged, and then what has been tried since.
-  allowed: List<Reading> = [:problem(:blank)],
+  allowed: List<Reading> = [:blank],
 
   // Whether a write has failed, which leaves even a restart's answer open.
   is_spoiled: Bool = false,
@@ -39,12 +28,12 @@ data Expected {
   ruled_out: List<Reading> = [],
 }
 
-fn Expected.attempt(edit self, bytes: [u8]) { @allowed.push(:bytes(bytes)) }
-fn Expected.acknowledge(edit self, bytes: [u8]) { self = Expected { allowed: [:bytes(bytes)] } }
+fn Expected.attempt(edit self, bytes: [u8]) { @allowed.push(Reading.of(bytes)) }
+fn Expected.acknowledge(edit self, bytes: [u8]) { self = Expected { allowed: [Reading.of(bytes)] } }
 
 fn Expected.risk(edit self) {
-  @allowed.extend([:problem(:blank), :problem(:damaged)])
-  @ruled_out.retain(other => other is :bytes(_))
+  @allowed.extend([:blank, :damaged])
+  @ruled_out.retain(other => other is not (:blank | :damaged))
   @is_spoiled = true
 }
 
@@ -55,7 +44,7 @@ fn Expected.show(edit self, shown: Reading) {
 // Writes a block, saves what it already holds, or updates it and perhaps another.
 fn call(edit volume: Volume, edit model: [Expected], value: Int, edit rng: random.Rng) {
   block = rng.below(block_count)
-  var changes: List<Change> = [Change { block, bytes: record(value) }]
+  var changes: List<Change> = [Change { block, bytes: pattern(value) }]
   match rng.below(4) {
     0 => {
       model[block].attempt(changes[0].bytes)
@@ -63,7 +52,7 @@ fn call(edit volume: Volume, edit model: [Expected], value: Int, edit rng: rando
       volume.write(block, changes[0].bytes)
     }
     1 => {
-      :bytes(bytes) = reading(volume, block) else return
+      :mixed(bytes) = reading(volume, block) else return
       changes[0].bytes = copy bytes
       answer = volume.write_if_changed(block, bytes)
       expect answer == :unchanged
@@ -71,7 +60,7 @@ fn call(edit volume: Volume, edit model: [Expected], value: Int, edit rng: rando
     else => {
       other = rng.below(block_count)
       if other != block {
-        changes.push(Change { block: other, bytes: record(value + 128) })
+        changes.push(Change { block: other, bytes: pattern(value + 128) })
       }
 
       for change in changes { model[change.block].attempt(change.bytes) }

@@ -4,7 +4,7 @@
 import badblocks { Change, Problem, Volume, format, mount, reformat }
 import badblocks/flash { Flash, Geometry, PowerCut, erased_byte }
 import badblocks/simulated { Chip, Defect }
-import ./payment { Reading, reading }
+import ./helpers { filled, reading }
 
 data Layout { geometry: Geometry, spares: Size, limit: Size }
 
@@ -14,18 +14,16 @@ fn layout(block_count: Size, block_size: Size, spares: Size, limit: Size) -> Lay
 
 const usual = layout(304, 4096, spares: 88, limit: 7)
 
-fn all(volume: Volume, value: u8) -> List<u8> { List.filled(volume.block_size(), value) }
-
 // Formats the chip, and writes block 0 with 1s.
 fn start(shape: Layout) -> Volume {
   var volume = format(shape.spares, shape.limit)
-  volume.write(0, all(volume, 1))
+  volume.write(0, filled(1))
   volume
 }
 
 fn restart_and_write(value: u8) {
   var volume = mount()
-  volume.write(0, all(volume, value))
+  volume.write(0, filled(value))
 }
 
 // Changes what a physical block holds, without the layer.
@@ -53,14 +51,14 @@ test "a chip can be written and updated after a cut at any point in a remapping"
     cut += 1
     with Flash = edit chip {
       is_done = true
-      volume.write(1, all(volume, 1)) catch PowerCut(_) { is_done = false }
+      volume.write(1, filled(1)) catch PowerCut(_) { is_done = false }
     }
 
     chip.restore_power()
     with Flash = edit chip {
       volume = mount()
-      volume.write(0, all(volume, 2))
-      volume.update([2, 3].map(block => Change { block, bytes: all(volume, 3) }))
+      volume.write(0, filled(2))
+      volume.update([2, 3].map(block => Change { block, bytes: filled(3) }))
 
       volume = mount()
       for (block, value) in [(0, 2), (2, 3), (3, 3)] {
@@ -99,7 +97,7 @@ test "a chip can be formatted after a cut reformat" {
       }
 
       for block in [0, 199] { expect reading(volume, block) == :blank }
-      volume.write(0, all(volume, 2))
+      volume.write(0, filled(2))
       expect reading(mount(), 0) == :all(2)
     }
   }
@@ -117,8 +115,8 @@ fn after_half_erase(place: Size, defect: Defect?) -> Chip {
   with Flash = edit chip {
     var volume = mount()
     expect reading(volume, 0) == :all(1)
-    expect volume.write_if_changed(0, all(volume, 1)) == :unchanged
-    volume.write(0, all(volume, 2))
+    expect volume.write_if_changed(0, filled(1)) == :unchanged
+    volume.write(0, filled(2))
   }
 
   chip
@@ -136,7 +134,7 @@ test "once a half-erased copy has been replaced, saves and writes cost what they
     for _ in 0..100 {
       var volume = mount()
       reads = Flash.read.calls.size
-      expect volume.write_if_changed(0, all(volume, 2)) == :unchanged
+      expect volume.write_if_changed(0, filled(2)) == :unchanged
       expect Flash.read.calls.size == reads + 1
     }
 
@@ -144,7 +142,7 @@ test "once a half-erased copy has been replaced, saves and writes cost what they
 
     var volume = mount()
     reads = Flash.read.calls.size
-    volume.write(0, all(volume, 3))
+    volume.write(0, filled(3))
     expect Flash.erase.calls.size == erases + 1 and Flash.program.calls.size == programs + 1
     expect Flash.read.calls.size == reads + 1
   }
@@ -174,7 +172,7 @@ test "a decayed bit in a half-erased copy neither undoes a write nor stops a sav
     with Flash = edit chip {
       var volume = mount()
       expect reading(volume, 0) == :all(2)
-      expect volume.write_if_changed(0, all(volume, 2)) == :unchanged
+      expect volume.write_if_changed(0, filled(2)) == :unchanged
     }
 
     chip.set_defect(0, none)

@@ -3,8 +3,8 @@
 import badblocks { Change, Volume, format, mount, reformat }
 import badblocks/flash { Flash, PowerCut }
 import badblocks/simulated { Chip, Defect }
-import ./helpers { meter_chip }
-import ./payment { Reading, all_new, all_old, filled, outcome, reading, the_update, written_volume }
+import ./helpers { Reading, filled, meter_chip, reading }
+import ./payment { all_new, all_old, outcome, the_update, written_volume }
 
 with Flash = Chip.new(meter_chip)
 

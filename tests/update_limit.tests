@@ -4,7 +4,7 @@ import badblocks { format, mount, reformat }
 import codec
 import badblocks/flash { Flash }
 import badblocks/simulated { Chip }
-import ./helpers { chip_contents, meter_chip, record }
+import ./helpers { chip_contents, meter_chip, pattern }
 
 with Flash = Chip.new(meter_chip)
 
@@ -17,7 +17,7 @@ test "a limit costs that many blocks and one more, and survives a restart" {
   expect volume.update_limit() == limit and volume.block_count() == 45 - limit
   expect volume.spares_left() == 10
   expect volume.read(45 - limit) fails :no_such_block
-  expect volume.write(45 - limit, record(1, 512)) fails :no_such_block
+  expect volume.write(45 - limit, pattern(1)) fails :no_such_block
 }
 
 test "a limit above 8 is refused before anything else" {

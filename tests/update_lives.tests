@@ -4,25 +4,15 @@ import badblocks { Change, Problem, Volume, format, mount }
 import random
 import badblocks/flash { Flash, Geometry, PowerCut }
 import badblocks/simulated { Chip, Defect, Faults }
-import ./helpers { record }
+import ./helpers { Reading, pattern, readings }
 
 const block_count = 5
 
 // How each block reads.
 type View = List<Reading>
-type Reading = bytes(List<u8>) | problem(Problem)
-
-fn view_of(volume: Volume) -> View {
-  var view = View()
-  for block in 0..block_count {
-    view.push(Reading.bytes(volume.read(block)) catch Problem(problem) { :problem(problem) })
-  }
-
-  view
-}
 
 fn after_changes(take view: View, changes: [Change]) -> View {
-  for change in changes { view[change.block] = :bytes(change.bytes) }
+  for change in changes { view[change.block] = Reading.of(change.bytes) }
   view
 }
 
@@ -43,7 +33,7 @@ type Model {
 // A restart shows what it did before, or one of these, or the first with an undecided update done.
 fn Model.expect_restart(edit self, take allowed: List<View>) {
   for changes in @undecided { allowed.push(after_changes(allowed[0], changes)) }
-  now = view_of(mount())
+  now = readings(mount())
   sure = List.filled_by(block_count, block => block).filter(block => not @unsure.has(block))
   expect ([copy @restarted] + allowed).any(view => sure.all(block => now[block] == view[block]))
   @restarted = now
@@ -62,7 +52,7 @@ fn attempt(edit volume: Volume, changes: [Change], call: Call, shown: View) -> E
     :write => volume.write(block, bytes)
     :save => {
       is_unchanged = volume.write_if_changed(block, bytes) == :unchanged
-      expect is_unchanged == (shown[block] == :bytes(bytes))
+      expect is_unchanged == (shown[block] == Reading.of(bytes))
     }
   } catch e {
     Problem(problem) = e else return :cut
@@ -76,7 +66,7 @@ fn attempt(edit volume: Volume, changes: [Change], call: Call, shown: View) -> E
 
 fn Model.check_update(edit self, volume: Volume, changes: [Change], ending: Ending) {
   (earlier, updated) = (copy @shown, after_changes(@shown, changes))
-  @shown = view_of(volume)
+  @shown = readings(volume)
   expect @shown == earlier or @shown == updated
   @expect_restart([earlier, updated])
   for change in changes { _ = @stuck.add(change.block) }
@@ -89,10 +79,10 @@ fn Model.check_update(edit self, volume: Volume, changes: [Change], ending: Endi
 
 fn Model.check_write(edit self, volume: Volume, change: Change, ending: Ending) {
   block = change.block
-  now = view_of(volume)
-  expect now[block] is :problem(_)
+  now = readings(volume)
+  expect now[block] is :blank | :damaged
     or now[block] == @shown[block]
-    or now[block] == :bytes(change.bytes)
+    or now[block] == Reading.of(change.bytes)
   @shown[block] = now[block]
   expect now == @shown
 
@@ -103,17 +93,17 @@ fn Model.check_write(edit self, volume: Volume, change: Change, ending: Ending) 
 
   @expect_restart([now])
   if ending is :acknowledged {
-    expect now[block] == :bytes(change.bytes) and @restarted[block] == now[block]
+    expect now[block] == Reading.of(change.bytes) and @restarted[block] == now[block]
     @unsure = Set()
   }
 }
 
 // A save of what the volume shows spoils nothing, however it ends.
 fn Model.check_same_save(edit self, volume: Volume, change: Change, ending: Ending) {
-  expect view_of(volume) == @shown
+  expect readings(volume) == @shown
   @expect_restart([copy @shown])
   if ending is :acknowledged {
-    expect @restarted[change.block] == :bytes(change.bytes)
+    expect @restarted[change.block] == Reading.of(change.bytes)
     @undecided.retain(changes => changes.all(other => other.block != change.block))
     @unsure = Set()
   }
@@ -132,7 +122,7 @@ test "a chip's whole life of updates and writes agrees with a plain list of bloc
   geometry = Geometry { block_count: chip_blocks, block_size: 64 }
   with Flash = Chip.new(geometry, Faults { glitches }, rng.below(1 << 32)) {
     var volume = format(spares, limit) catch :out_of_spares { return }
-    var model = Model { shown: view_of(volume), restarted: view_of(volume) }
+    var model = Model { shown: readings(volume), restarted: readings(volume) }
     var is_sound = List.filled(chip_blocks, glitches == 0.0)
     for step in 0..100 {
       if rng.below(4) == 0 {
@@ -145,7 +135,7 @@ test "a chip's whole life of updates and writes agrees with a plain list of bloc
       var order = List.filled_by(block_count, block => block)
       rng.shuffle(edit order)
       order.truncate(1 + rng.below(limit))
-      changes = order.map(block => Change { block, bytes: record(step * block_count + block) })
+      changes = order.map(block => Change { block, bytes: pattern(step * block_count + block) })
       is_write = rng.below(2) == 0
       is_free = is_sound[volume.physical_block(order[0])] and not model.stuck.has(order[0])
       if rng.below(2) == 0 { Flash.cut_power_after(rng.below(12 + 10 * limit)) }
@@ -160,7 +150,7 @@ test "a chip's whole life of updates and writes agrees with a plain list of bloc
 
       if writing is :save and rng.below(2) == 0 {
         block = rng.below(block_count)
-        if copy model.shown[block] is :bytes(bytes) {
+        if copy model.shown[block] is :mixed(bytes) {
           if rng.below(2) == 0 { Flash.cut_power_after(rng.below(12)) }
           same = Change { block, bytes }
           erases = Flash.erase_count(volume.physical_block(block))

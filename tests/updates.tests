@@ -3,8 +3,8 @@
 import badblocks { Change, format, mount }
 import badblocks/flash { Flash }
 import badblocks/simulated { Chip, Defect }
-import ./helpers { chip_contents, meter_chip }
-import ./payment { Reading, all_new, all_old, filled, outcome, reading, the_update, written_volume }
+import ./helpers { Reading, chip_contents, filled, meter_chip, reading, readings }
+import ./payment { all_new, all_old, outcome, the_update, written_volume }
 
 with Flash = Chip.new(meter_chip)
 
@@ -50,7 +50,8 @@ test "after an update, a write and a read cost what they always have" {
 test "after an update, one decayed block harms at most one of its blocks" {
   var volume = written_volume()
   volume.update(the_update())
-  earlier = List.filled_by(volume.block_count(), block => reading(volume, block))
+  earlier = readings(volume)
+  expect earlier.all(found => found is not :mixed(_))
   decayed = each(0..64)
   Flash.decay(decayed)
   volume = mount()

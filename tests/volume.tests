@@ -1,20 +1,20 @@
 import badblocks { Volume, format, mount, reformat }
 import badblocks/flash { Flash, Geometry }
 import badblocks/simulated { Chip, Defect }
-import ./helpers { record, small_chip }
+import ./helpers { pattern, small_chip }
 
 with Flash = Chip.new(small_chip)
 
-// Block n holds record(n).
+// Block n holds pattern(n).
 fn filled_volume(spares: Size = 4) -> Volume {
   var volume = format(spares)
-  for block in 0..volume.block_count() { volume.write(block, record(block)) }
+  for block in 0..volume.block_count() { volume.write(block, pattern(block)) }
   volume
 }
 
 fn expect_others_intact(edit volume: Volume, changed: Int) {
   for block in 0..volume.block_count() {
-    if block != changed { expect volume.read(block) == record(block) }
+    if block != changed { expect volume.read(block) == pattern(block) }
   }
 }
 
@@ -31,29 +31,29 @@ test "what's written reads back, before and after a restart" {
   var volume = format(4)
   expect volume.block_count() == 4 and volume.block_size() == 56
   expect volume.read(2) fails :blank
-  volume.write(2, record(1))
-  volume.write(2, record(2))
-  expect volume.read(2) == record(2)
+  volume.write(2, pattern(1))
+  volume.write(2, pattern(2))
+  expect volume.read(2) == pattern(2)
 
   volume = mount()
-  expect volume.read(2) == record(2)
+  expect volume.read(2) == pattern(2)
   expect volume.read(3) fails :blank
 }
 
 test "a read can fill the caller's buffer, which a failure leaves alone" {
   var volume = format(4), bytes = [u8(0); 56], short = [u8(0); 55]
-  volume.write(2, record(2))
+  volume.write(2, pattern(2))
   volume.read_into(2, edit bytes)
   expect volume.read_into(3, edit bytes) fails :blank
   expect volume.read_into(2, edit short) fails :wrong_size
-  expect bytes[..] == record(2)
+  expect bytes[..] == pattern(2)
 }
 
 test "a bad block number or size is refused, and changes nothing" {
   var volume = filled_volume()
   block = each(-1, 4, Int.max_value())
   expect volume.read(block) fails :no_such_block
-  expect volume.write(block, record(9)) fails :no_such_block
+  expect volume.write(block, pattern(9)) fails :no_such_block
   expect volume.write(0, List.filled(each(0, 55, 57), u8(1))) fails :wrong_size
   expect_others_intact(edit volume, -1)
 }
@@ -115,13 +115,13 @@ test "reformatting clears whatever the chip held" {
 test "a block that fails is retired for good, and its contents go to a spare" {
   var volume = filled_volume()
   Flash.set_defect(9, each(Defect.all))
-  volume.write(1, record(20))
-  expect volume.read(1) == record(20) and volume.physical_block(1) == 12
+  volume.write(1, pattern(20))
+  expect volume.read(1) == pattern(20) and volume.physical_block(1) == 12
 
   erases = Flash.erase_count(9)
   volume = mount()
-  expect volume.read(1) == record(20)
-  volume.write(1, record(21))
+  expect volume.read(1) == pattern(20)
+  volume.write(1, pattern(21))
   expect Flash.erase_count(9) == erases
   expect_others_intact(edit volume, 1)
 }
@@ -129,22 +129,22 @@ test "a block that fails is retired for good, and its contents go to a spare" {
 test "a spare that fails is replaced too, whether at once or later" {
   var volume = filled_volume()
   for block in [9, 12] { Flash.set_defect(block, :flipped_bit) }
-  volume.write(1, record(20))
+  volume.write(1, pattern(20))
   Flash.set_defect(13, :program_tears)
-  volume.write(1, record(21))
+  volume.write(1, pattern(21))
   volume = mount()
-  expect volume.read(1) == record(21) and volume.physical_block(1) == 14
+  expect volume.read(1) == pattern(21) and volume.physical_block(1) == 14
 }
 
 test "the table is rewritten only when a mapping changes" {
   _ = filled_volume()
   var volume = mount()
-  for value in 0..50 { volume.write(value % 4, record(value)) }
+  for value in 0..50 { volume.write(value % 4, pattern(value)) }
   expect table_erases() == 2
 
   // Passing over a bad spare costs no save of its own.
   for block in [8, 12] { Flash.set_defect(block, :erase_fails) }
-  for value in 0..50 { volume.write(value % 4, record(value)) }
+  for value in 0..50 { volume.write(value % 4, pattern(value)) }
   expect table_erases() == 4
 }
 
@@ -153,7 +153,7 @@ test "a lost copy of the table is replaced by the next write, and not at startup
   Flash.decay(each(0, 1))
   var volume = mount()
   expect table_erases() == 2
-  for _ in 0..2 { volume.write(0, record(0)) }
+  for _ in 0..2 { volume.write(0, pattern(0)) }
   expect table_erases() == 4
 }
 
@@ -162,10 +162,10 @@ test "with no good spare, a write fails openly, and other blocks still work" {
   soil([12, 13, 14, 15])
   defect = each(Defect.all)
   for block in [9, 12, 13, 14, 15] { Flash.set_defect(block, defect) }
-  expect volume.write(1, record(20)) fails :out_of_spares
-  expect volume.write(1, record(21)) fails :out_of_spares
+  expect volume.write(1, pattern(20)) fails :out_of_spares
+  expect volume.write(1, pattern(21)) fails :out_of_spares
   expect volume.spares_left() == 0 and table_erases() == 2
-  volume.write(2, record(2))
+  volume.write(2, pattern(2))
   expect_others_intact(edit volume, 1)
   volume = mount()
   expect_others_intact(edit volume, 1)
@@ -176,8 +176,8 @@ test "if the table can't be saved, writes fail openly, and other blocks stay rea
   soil([2, 3, 4, 5, 6, 7])
   defect = each(Defect.all)
   for block in [1, 2, 3, 4, 5, 6, 7, 9] { Flash.set_defect(block, defect) }
-  expect volume.write(1, record(20)) fails :table_not_saved
-  expect volume.write(2, record(21)) fails :table_not_saved
+  expect volume.write(1, pattern(20)) fails :table_not_saved
+  expect volume.write(2, pattern(21)) fails :table_not_saved
   expect volume.table_blocks_left() == 1
   expect_others_intact(edit volume, 1)
   volume = mount()
@@ -189,18 +189,18 @@ test "if the table can't be saved, writes fail openly, and other blocks stay rea
 test "a save that only seemed to fail can't hide a later write" {
   var volume = filled_volume()
   for block in [0, 1, 2, 3, 4, 5, 6, 7, 9] { Flash.set_defect(block, :false_alarm) }
-  expect volume.write(1, record(20)) fails :table_not_saved
+  expect volume.write(1, pattern(20)) fails :table_not_saved
   Flash.set_defect(9, none)
-  expect volume.write(1, record(21)) fails :table_not_saved
+  expect volume.write(1, pattern(21)) fails :table_not_saved
   volume = mount()
-  expect volume.read(1) == record(20)
+  expect volume.read(1) == pattern(20)
 }
 
 test "decayed data is reported, and can be written over" {
   var volume = filled_volume()
   Flash.decay(volume.physical_block(2))
   expect volume.read(2) fails :damaged
-  volume.write(2, record(2))
+  volume.write(2, pattern(2))
   expect_others_intact(edit volume, -1)
 }
 
