@@ -1,5 +1,6 @@
 import ../flash { Geometry }
 import ../simulated { Chip, Defect }
+import ../tests/helpers { flipped }
 
 with Flash = Chip.new(Geometry { block_count: 1, block_size: 64 })
 
@@ -23,11 +24,7 @@ test "any flipped bit breaks a seal" {
   size = each(64, 67, 520, 4096)
   intact = sealed(9, 3, size)
   expect is_sealed(intact, 3)
-  for bit in 0..size * 8 {
-    var image = copy intact
-    image[bit / 8] ^= u8(1 << (bit % 8))
-    expect not is_sealed(image, 3)
-  }
+  for bit in 0..size * 8 { expect not is_sealed(flipped(intact, [bit]), 3) }
 }
 
 test "a block that's wrong in any one bit could be mended, under its own label alone" {
@@ -35,8 +32,7 @@ test "a block that's wrong in any one bit could be mended, under its own label a
   intact = sealed(9, 3, size)
   expect if_mended(intact, 3) is none
   for bit in 0..size * 8 {
-    var image = copy intact
-    image[bit / 8] ^= u8(1 << (bit % 8))
+    image = flipped(intact, [bit])
     expect if_mended(image, 3) == intact and if_mended(image, 2) is none
   }
 }
@@ -45,9 +41,7 @@ test "a block that's blank, or wrong in any two bits, couldn't be mended" {
   expect if_mended(List.filled(64, u8(0xff)), each(table_label, 0x7fff_ffff)) is none
   for second in 0..512 {
     for first in 0..second {
-      var image = sealed(9, 3)
-      for bit in [first, second] { image[bit / 8] ^= u8(1 << (bit % 8)) }
-      expect if_mended(image, 3) is none
+      expect if_mended(flipped(sealed(9, 3), [first, second]), 3) is none
     }
   }
 }

@@ -1,6 +1,7 @@
 import codec
 import ../flash { Geometry }
 import ../simulated { Chip, Defect }
+import ../tests/helpers { flipped, overwrite, stored_at }
 
 // After the table blocks, it has four home blocks and four spares.
 const geometry = Geometry { block_count: 16, block_size: 64 }
@@ -50,11 +51,15 @@ test "a reserve number is stored as how many are left, twice, and marked by zero
   expect codec.hex(image[..12]) == "fbfffffffbffffff01000000"
 }
 
+fn sound_copy(number: Number, saved: Mapping) -> List<u8> {
+  var image = List.filled(64, u8(0))
+  Mirror { ..Mirror.new(), number }.encode(saved, edit image)
+  image
+}
+
 // Puts a sound copy in a table block, whatever the others hold.
 fn plant(block: Size, number: Number, moves: [Size]) {
-  var image = [u8(0); 64], read_back = [u8(0); 64]
-  Mirror { ..Mirror.new(), number }.encode(after_moves(moves), edit image)
-  expect blocks.write(block, image, edit read_back)
+  overwrite(block, sound_copy(number, after_moves(moves)))
 }
 
 test "the copy with the highest number is taken, wherever it is" {
@@ -77,10 +82,7 @@ test "two copies of an older table don't make the newest one complete" {
 test "a copy that's wrong in any one bit is outranked before the table counts as complete" {
   number: Number = each(4, 5, 6, 1 << 40, (1 << 64) + 5)
   for bit in 0..512 {
-    var image = [u8(0); 64], read_back = [u8(0); 64]
-    Mirror { ..Mirror.new(), number }.encode(after_moves([3]), edit image)
-    image[bit / 8] ^= u8(1 << (bit % 8))
-    expect blocks.write(7, image, edit read_back)
+    overwrite(7, flipped(sound_copy(number, after_moves([3])), [bit]))
     for block in [0, 1] { plant(block, 5, [2]) }
 
     var (mirror, found) = restart()
@@ -92,10 +94,8 @@ test "a copy that's wrong in any one bit is outranked before the table counts as
 
 // Its number may read as all ones, and going on from that would leave none.
 test "a copy that's half erased doesn't use up numbers" {
-  var image = [u8(0); 64], read_back = [u8(0); 64]
-  Mirror { ..Mirror.new(), number: 6 }.encode(after_moves([3]), edit image)
-  image[..each(1..64)].fill(erased_byte)
-  expect blocks.write(7, image, edit read_back)
+  plant(7, 6, [3])
+  overwrite(7, List.filled(each(1..64), erased_byte))
   for block in [0, 1] { plant(block, 5, [2]) }
   expect restart().0.is_complete and restart().0.number == 5
 }
@@ -105,12 +105,11 @@ test "a copy whose number has been erased is passed over, however good its check
   number: Number = each(6, (1 << 64) + 6)
   wrong_byte = each(none, some(8), some(12), some(40), some(63))
   for count in 8..=56 {
-    var image = [u8(0); 64], read_back = [u8(0); 64]
-    Mirror { ..Mirror.new(), number }.encode(after_moves([3]), edit image)
+    var image = sound_copy(number, after_moves([3]))
     image[..count].fill(erased_byte)
     blocks.seal(edit image, table_label)
     if wrong_byte is some(at) { image[at] ^= 1 }
-    expect blocks.write(7, image, edit read_back)
+    overwrite(7, image)
     for block in [0, 1] { plant(block, 5, [2]) }
 
     var (mirror, found) = restart()
@@ -121,9 +120,7 @@ test "a copy whose number has been erased is passed over, however good its check
 
 test "a sealed copy of an impossible mapping doesn't hide a sound one" {
   impossible = each(0, 1)
-  var image = [u8(0); 64], read_back = [u8(0); 64]
-  Mirror { ..Mirror.new(), number: 9 }.encode(Mapping.new(5, 4), edit image)
-  expect blocks.write(impossible, image, edit read_back)
+  overwrite(impossible, sound_copy(9, Mapping.new(5, 4)))
   plant(1 - impossible, 1, [2])
   expect restart().1 == after_moves([2])
 }
@@ -235,10 +232,9 @@ test "power cuts in two saves running never lose the mapping that startup last f
 test "an erase that gets through a copy's first bytes leaves no seal, whatever was wrong in them" {
   number: Number = each(0, (1 << 16) - 300, (1 << 32) - 300, (1 << 64) - 300)
   var mirror = Mirror { ..Mirror.new(), number }
-  var image = [u8(0); 64]
   for _ in 0..600 {
     expect mirror.save_moves([2])
-    Flash.read(0, edit image)
+    var image = stored_at(0)
     for at in 0..64 {
       image[at] = erased_byte
       expect not blocks.is_sealed(image, table_label)

@@ -39,9 +39,30 @@ pub fn readings(volume: Volume) -> List<Reading> {
   List.filled_by(volume.block_count(), block => reading(volume, block))
 }
 
-pub fn chip_contents() -> List<List<u8>> {
-  geometry = Flash.geometry()
-  var contents = List.filled(geometry.block_count, List.filled(geometry.block_size, u8(0)))
-  for place in 0..contents.size { Flash.read(place, edit contents[place]) }
-  contents
+// What a physical block holds, with its seal.
+pub fn stored_at(place: Size) -> List<u8> {
+  var image = List.filled(Flash.geometry().block_size, u8(0))
+  Flash.read(place, edit image)
+  image
 }
+
+pub fn chip_contents() -> List<List<u8>> {
+  List.filled_by(Flash.geometry().block_count, place => stored_at(place))
+}
+
+// Changes a physical block from this offset on, without the layer. The block has to be sound.
+pub fn overwrite(place: Size, bytes: [u8], at: Size = 0) {
+  var image = stored_at(place)
+  image[at..at + bytes.size].copy_from(bytes)
+  expect Flash.erase(place) and Flash.program(place, image)
+}
+
+// Bits are counted from the lowest of the first byte.
+pub fn flipped(image: [u8], bits: [Size]) -> List<u8> {
+  var result = copy image
+  for bit in bits { result[bit / 8] ^= u8(1 << (bit % 8)) }
+  result
+}
+
+// Decays a chosen bit, where `Chip.decay` picks one at random.
+pub fn flip_bit(place: Size, bit: Size) { overwrite(place, flipped(stored_at(place), [bit])) }

@@ -3,7 +3,7 @@
 import badblocks { Change, Volume, format, mount }
 import badblocks/flash { Flash, PowerCut }
 import badblocks/simulated { Chip }
-import ./helpers { chip_contents, filled, meter_chip, reading }
+import ./helpers { filled, flip_bit, meter_chip, reading, stored_at }
 
 with Flash = Chip.new(meter_chip)
 
@@ -63,10 +63,10 @@ test "a change to any one byte is saved" {
 test "contents with the same checksum aren't taken for the same" {
   var volume = meter_volume(), bytes = filled(0)
   volume.write(0, bytes)
-  seal = copy chip_contents()[8][512..]
+  seal = copy stored_at(8)[512..]
   bytes[..5].copy_from([107, 72, 10, 234, 1])
   expect volume.write_if_changed(0, bytes) == :changed
-  expect volume.read(0) == bytes and chip_contents()[8][512..] == seal
+  expect volume.read(0) == bytes and stored_at(8)[512..] == seal
 }
 
 test "a blank block counts as changed, even by the bytes of an erased one" {
@@ -76,9 +76,8 @@ test "a blank block counts as changed, even by the bytes of an erased one" {
 }
 
 test "a damaged block counts as changed, even if only its seal is wrong" {
-  var volume = meter_volume(), image = copy chip_contents()[8]
-  image[each(512..520)] ^= 1
-  expect Flash.erase(8) and Flash.program(8, image)
+  var volume = meter_volume()
+  flip_bit(8, 8 * each(512..520))
   expect volume.read(0) fails :damaged
   expect volume.write_if_changed(0, filled(1)) == :changed
   expect volume.read(0) == filled(1)

@@ -4,7 +4,7 @@ import badblocks { Change, format, mount, reformat }
 import sim
 import badblocks/flash { Flash, Geometry, PowerCut }
 import badblocks/simulated { Chip }
-import ./helpers { pattern }
+import ./helpers { pattern, stored_at }
 
 const large_blocks = Geometry { block_count: 16, block_size: 520 }
 const many_blocks = Geometry { block_count: 66_000, block_size: 64 }
@@ -71,9 +71,9 @@ test "a block past 65,535 keeps its spare after a restart" with Flash = Chip.new
 }
 
 test "a block past 65,535 isn't mistaken for a lower one" with Flash = Chip.new(many_blocks) {
-  var volume = format(4), image = [u8(0); 64]
+  var volume = format(4)
   volume.write(5, pattern(1))
-  Flash.read(volume.physical_block(5), edit image)
+  image = stored_at(volume.physical_block(5))
   expect Flash.program(volume.physical_block(65_536 + 5), image)
   expect volume.read(65_536 + 5) fails :damaged
 }

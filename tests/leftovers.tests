@@ -6,7 +6,7 @@ import random
 import badblocks/flash { Flash, Geometry, erased_byte }
 import badblocks/simulated { Chip }
 import ../internal/checksum
-import ./helpers { pattern }
+import ./helpers { flipped, overwrite, pattern, stored_at }
 
 const spares = 8
 const geometry = Geometry { block_count: 20, block_size: 64 }
@@ -19,12 +19,6 @@ const checksum_at = 8 * 60
 const bit_count = 8 * 64
 
 fn is_set(image: [u8], bit: Size) -> Bool { ((image[bit / 8] >> (bit % 8)) & 1) == 1 }
-
-fn flipped(image: [u8], bits: [Size]) -> List<u8> {
-  var result = copy image
-  for bit in bits { result[bit / 8] ^= u8(1 << (bit % 8)) }
-  result
-}
 
 // The bits in which the stored checksum is wrong.
 fn error_in(image: [u8]) -> u32 { checksum.of(image[..60]) ^ image.load_le32(60) }
@@ -75,16 +69,13 @@ fn leftover(sound: [u8], wrong_bit: Size, edit rng: random.Rng) -> List<u8>? {
   flipped(try with_good_checksum(mended, unfinished), [wrong_bit])
 }
 
-fn put(place: Size, image: [u8]) { expect Flash.erase(place) and Flash.program(place, image) }
-
 // Spoils the copy in this block, and returns what the decay of its wrong bit would make of it.
 fn spoil_a_copy(place: Size, edit rng: random.Rng) -> List<u8> {
-  var sound = [u8(0); 64]
-  Flash.read(place, edit sound)
+  sound = stored_at(place)
   loop {
     wrong_bit = rng.below([mapping_at, bit_count][rng.below(2)])
     left = leftover(sound, wrong_bit, edit rng) else continue
-    put(place, left)
+    overwrite(place, left)
     return flipped(left, [wrong_bit])
   }
 }
@@ -111,7 +102,7 @@ test "no run of cut tables stops a write, or lets one bit's decay undo it" {
 
     // It might have been in a block that won't erase, and decay there.
     with Flash = copy chip {
-      put(7, mended)
+      overwrite(7, mended)
       expect mount().read(0) == pattern(value)
     }
   }
@@ -121,12 +112,12 @@ test "no run of cut tables stops a write, or lets one bit's decay undo it" {
 test "an erase of a copy's first bytes doesn't stop a write, even if its checksum stays good" {
   count = each(5..=12)
   with Flash = Chip.new(geometry) {
-    var volume = format(spares), image = [u8(0); 64]
+    var volume = format(spares)
     volume.write(0, pattern(1))
-    Flash.read(0, edit image)
+    var image = stored_at(0)
     image[..count].fill(erased_byte)
     image.store_le32(60, checksum.of(image[..60]))
-    put(0, image)
+    overwrite(0, image)
 
     volume = mount()
     expect volume.read(0) == pattern(1)
@@ -148,7 +139,7 @@ test "no run of cut tables stops a reformat, or lets one bit's decay undo it" {
     for value in 0..=round % 4 { write(edit chip, edit volume, value) }
     for image in mended {
       with Flash = copy chip {
-        put(7, image)
+        overwrite(7, image)
         expect mount().read(0) == pattern(round % 4)
       }
     }

@@ -4,7 +4,7 @@ import badblocks { Problem, Volume, format, mount, reformat }
 import random
 import badblocks/flash { Flash, Geometry, PowerCut }
 import badblocks/simulated { Chip, Defect, Faults }
-import ./helpers { chip_contents, meter_chip, pattern }
+import ./helpers { chip_contents, meter_chip, overwrite, pattern, stored_at }
 
 with Flash = Chip.new(meter_chip)
 
@@ -64,10 +64,10 @@ test "data that's only in a retired block counts" {
 }
 
 test "a write counts in any block beyond the table's, unless it's marked or damaged" {
-  var volume = format(10), image = [u8(0); 520]
+  var volume = format(10)
   block = each(0, 45)
   volume.write(block, List.filled(512, u8(each(0, 0xff))))
-  Flash.read(volume.physical_block(block), edit image)
+  image = stored_at(volume.physical_block(block))
   for place in 0..64 {
     var chip = Chip.new(meter_chip, seed: place)
     with Flash = edit chip {
@@ -91,10 +91,10 @@ test "a chip that loses its table before any write counts as new" {
 }
 
 test "noise isn't data, and nor is a stray copy of a table" (seed: u8) {
-  var rng = random.new(seed), table = List.filled(520, u8(0))
-  with Flash = Chip.new(meter_chip) {
+  var rng = random.new(seed)
+  table = with Flash = Chip.new(meter_chip) {
     _ = format(10)
-    Flash.read(0, edit table)
+    stored_at(0)
   }
 
   expect Flash.program(20, each(rng.bytes(520), List.filled(520, u8(0)), table))
@@ -205,13 +205,13 @@ test "no volume returns the old data, however a reformat ends" (seed: u32) {
 
 // A cut erase may leave any part of its work done, even just the bit that had decayed.
 test "an old table that a cut reformat happens to mend leads to no data" {
-  var volume = format(10), table = [u8(0); 520], stray = [u8(0xff); 520]
+  var volume = format(10), stray = [u8(0xff); 520]
   volume.write(3, pattern(3))
   for place in [15, 54] { Flash.set_defect(place, :erase_fails) }
   volume.write(7, pattern(7))
   expect volume.physical_block(7) == 55
   for place in [15, 54] { Flash.set_defect(place, none) }
-  Flash.read(0, edit table)
+  table = stored_at(0)
   stray[500] = 0xfe
   expect Flash.program(0, stray) and Flash.program(1, stray)
 
@@ -224,7 +224,7 @@ test "an old table that a cut reformat happens to mend leads to no data" {
   }
 
   Flash.restore_power()
-  expect Flash.erase(0) and Flash.program(0, table)
+  overwrite(0, table)
   expect_blank(mount())
 }
 
@@ -245,5 +245,5 @@ test "reformat never programs a block that won't erase" with Flash = chip_with_l
   Flash.set_defect(0, each(Defect.erase_fails, :erase_ignored))
   Flash.set_defect(15, each(Defect.erase_fails, :erase_ignored))
   expect_blank(reformat(10))
-  expect chip_contents()[0] == earlier[0] and chip_contents()[15] == earlier[15]
+  expect stored_at(0) == earlier[0] and stored_at(15) == earlier[15]
 }

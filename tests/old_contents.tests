@@ -4,7 +4,7 @@
 import badblocks { Change, Problem, Volume, format, mount, reformat }
 import badblocks/flash { Flash, Geometry, PowerCut }
 import badblocks/simulated { Chip }
-import ./helpers { Reading, filled, reading }
+import ./helpers { Reading, filled, flipped, overwrite, reading, stored_at }
 
 // With eight spares, its homes are 8 to 11. With five and a limit of 2, its record is at 12.
 const geometry = Geometry { block_count: 20, block_size: 64 }
@@ -28,13 +28,10 @@ fn whole_outcome(chip: Chip) -> List<Reading> {
 
 // Whichever one bit of this physical block is flipped, a restart shows the same.
 fn expect_after_any_flip(take chip: Chip, place: Size, blocks: [Int], expected: [Reading]) {
-  var stored = [u8(0); 64]
   chip.set_defect(place, none)
-  with Flash = edit chip { Flash.read(place, edit stored) }
+  stored = with Flash = edit chip { stored_at(place) }
   for bit in 0..512 {
-    var flipped = copy stored
-    flipped[bit / 8] ^= u8(1 << (bit % 8))
-    with Flash = edit chip { expect Flash.erase(place) and Flash.program(place, flipped) }
+    with Flash = edit chip { overwrite(place, flipped(stored, [bit])) }
     expect shown(chip, blocks) == expected
   }
 }
@@ -245,11 +242,11 @@ test "the outcome of an update that a restart showed stays through a cut write" 
 }
 
 test "data that a cut reformat gave up doesn't return" {
-  var lost = Chip.new(geometry, seed: each(0..200)), earlier = [u8(0); 64], image = [u8(0); 64]
-  with Flash = edit lost {
+  var lost = Chip.new(geometry, seed: each(0..200))
+  earlier = with Flash = edit lost {
     var volume = format(8)
     volume.write(0, filled(1))
-    Flash.read(8, edit earlier)
+    stored_at(8)
   }
 
   for place in [0, 1] { lost.decay(place) }
@@ -268,7 +265,7 @@ test "data that a cut reformat gave up doesn't return" {
 
     chip.restore_power()
     with Flash = edit chip {
-      Flash.read(8, edit image)
+      image = stored_at(8)
       volume = mount() catch Problem(problem) {
         expect not is_done and problem == if image == earlier { :table_lost } else { :no_table }
         continue

@@ -5,7 +5,7 @@ import random
 import badblocks/flash { Flash, Geometry, PowerCut }
 import badblocks/simulated { Chip, Defect, Faults }
 import ../internal/blocks
-import ./helpers { pattern, small_chip }
+import ./helpers { pattern, small_chip, stored_at }
 
 // What the spec lets one block hold: its acknowledged value, or after writes that didn't finish,
 // any of theirs, or nothing readable.
@@ -107,10 +107,9 @@ test "a format that's cut short leaves an empty volume, or a chip that can be fo
 
 // The table blocks that hold a sound copy with the highest number.
 fn current_copies() -> List<Size> {
-  var image = List.filled(Flash.geometry().block_size, u8(0)), found = List<Size>()
-  var highest: u64 = 0
+  var found = List<Size>(), highest: u64 = 0
   for block in 0..8 {
-    Flash.read(block, edit image)
+    image = stored_at(block)
     if not blocks.is_sealed(image, blocks.table_label) { continue }
 
     number = image.load_le64(0)

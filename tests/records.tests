@@ -7,7 +7,7 @@ import random
 import xxh
 import badblocks/flash { Flash, PowerCut }
 import badblocks/simulated { Chip }
-import ./helpers { meter_chip }
+import ./helpers { meter_chip, overwrite }
 
 with Flash = Chip.new(meter_chip)
 
@@ -22,14 +22,6 @@ fn amounts(first: u32, is_gzip: Bool = false, is_big_endian: Bool = false) -> Li
   }
 
   bytes
-}
-
-// Changes a physical block from this offset on, and leaves its seal alone.
-fn overwrite(place: Size, at: Size, bytes: [u8]) {
-  var image = [u8(0); 520]
-  Flash.read(place, edit image)
-  image[at..at + bytes.size].copy_from(bytes)
-  expect Flash.erase(place) and Flash.program(place, image)
 }
 
 test "a cut in the erase or the program never leaves erased entries among the amounts" {
@@ -59,7 +51,7 @@ test "a block whose first entries are erased is damaged" {
   var volume = format(10)
   for entries in 1..=64 {
     volume.write(0, written)
-    overwrite(volume.physical_block(0), 0, List.filled(8 * entries, u8(0xff)))
+    overwrite(volume.physical_block(0), List.filled(8 * entries, u8(0xff)))
     expect volume.read(0) fails :damaged
   }
 }
@@ -129,7 +121,7 @@ test "a record that turns into another valid one is noticed, with any checksum a
       at = rng.between(0, 512 - records[0].size)
       written[at..at + records[0].size].copy_from(records[0])
       volume.write(0, written)
-      overwrite(volume.physical_block(0), at, records[1])
+      overwrite(volume.physical_block(0), records[1], at)
       expect volume.read(0) fails :damaged
     }
   }

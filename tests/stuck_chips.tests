@@ -4,7 +4,7 @@
 import badblocks { Change, Problem, Volume, format, mount, reformat }
 import badblocks/flash { Flash, Geometry, PowerCut, erased_byte }
 import badblocks/simulated { Chip, Defect }
-import ./helpers { filled, reading }
+import ./helpers { filled, flip_bit, overwrite, reading }
 
 data Layout { geometry: Geometry, spares: Size, limit: Size }
 
@@ -26,17 +26,7 @@ fn restart_and_write(value: u8) {
   volume.write(0, filled(value))
 }
 
-// Changes what a physical block holds, without the layer.
-fn alter(place: Size, change: fn(edit List<u8>)) {
-  var image = List.filled(Flash.geometry().block_size, u8(0))
-  Flash.read(place, edit image)
-  change(edit image)
-  expect Flash.erase(place) and Flash.program(place, image)
-}
-
-fn erase_first(count: Size, place: Size) {
-  alter(place, (edit image) => image[..count].fill(erased_byte))
-}
+fn erase_first(count: Size, place: Size) { overwrite(place, List.filled(count, erased_byte)) }
 
 test "a chip can be written and updated after a cut at any point in a remapping" {
   set_time_limit(120s)
@@ -149,12 +139,9 @@ test "once a half-erased copy has been replaced, saves and writes cost what they
 }
 
 // Flips a bit of physical block 0, which otherwise won't erase.
-fn flip(edit chip: Chip, bit: Size) {
+fn flip_in_bad_copy(edit chip: Chip, bit: Size) {
   chip.set_defect(0, none)
-  with Flash = edit chip {
-    alter(0, (edit image) => image[bit / 8] ^= u8(1 << (bit % 8)))
-  }
-
+  with Flash = edit chip { flip_bit(0, bit) }
   chip.set_defect(0, :erase_fails)
 }
 
@@ -163,22 +150,14 @@ test "a decayed bit in a half-erased copy neither undoes a write nor stops a sav
   var chip = after_half_erase(0, :erase_fails)
   first = each(0..32) * 1024
   for bit in first..first + 1024 {
-    chip.set_defect(0, none)
-    with Flash = edit chip {
-      alter(0, (edit image) => image[bit / 8] ^= u8(1 << (bit % 8)))
-    }
-
-    chip.set_defect(0, :erase_fails)
+    flip_in_bad_copy(edit chip, bit)
     with Flash = edit chip {
       var volume = mount()
       expect reading(volume, 0) == :all(2)
       expect volume.write_if_changed(0, filled(2)) == :unchanged
     }
 
-    chip.set_defect(0, none)
-    with Flash = edit chip {
-      alter(0, (edit image) => image[bit / 8] ^= u8(1 << (bit % 8)))
-    }
+    flip_in_bad_copy(edit chip, bit)
   }
 }
 

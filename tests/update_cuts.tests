@@ -3,7 +3,7 @@
 import badblocks { Change, Volume, format, mount, reformat }
 import badblocks/flash { Flash, PowerCut }
 import badblocks/simulated { Chip, Defect }
-import ./helpers { Reading, filled, meter_chip, reading }
+import ./helpers { Reading, filled, flip_bit, meter_chip, overwrite, reading }
 import ./payment { all_new, all_old, outcome, the_update, written_volume }
 
 with Flash = Chip.new(meter_chip)
@@ -162,10 +162,7 @@ test "a write that saves the table for a cut update leaves that update whole" {
 test "an ignored erase and a cut don't bring back a record that was half erased" {
   var (chip, _) = after_cut(update_points - 5, seed: each(0..500))
   with Flash = edit chip {
-    var record = List.filled(520, u8(0))
-    Flash.read(50, edit record)
-    record[0] = 0xff
-    expect Flash.erase(50) and Flash.program(50, record)
+    overwrite(50, [0xff])
 
     var volume = mount()
     volume.write(1, filled(22))
@@ -184,11 +181,8 @@ test "an ignored erase and a cut don't bring back a record that was half erased"
 test "a record that's wrong in any one bit is emptied just once, by a call that names its block" {
   var (chip, _) = after_cut(committed_at, seed: 0)
   with Flash = edit chip {
-    var record = List.filled(520, u8(0))
-    Flash.read(50, edit record)
     bit = each(0..8 * 520)
-    record[bit / 8] ^= u8(1 << (bit % 8))
-    expect Flash.erase(50) and Flash.program(50, record)
+    flip_bit(50, bit)
 
     var volume = mount()
     erases = Flash.erase_count(50)

@@ -1,7 +1,7 @@
 import badblocks { Volume, format, mount, reformat }
 import badblocks/flash { Flash, Geometry }
 import badblocks/simulated { Chip, Defect }
-import ./helpers { pattern, small_chip }
+import ./helpers { overwrite, pattern, small_chip, stored_at }
 
 with Flash = Chip.new(small_chip)
 
@@ -205,9 +205,8 @@ test "decayed data is reported, and can be written over" {
 }
 
 test "a block that holds another block's data is reported" {
-  var volume = filled_volume(), image = [u8(0); 64]
-  Flash.read(each(0, 8), edit image)
-  expect Flash.erase(9) and Flash.program(9, image)
+  var volume = filled_volume()
+  overwrite(9, stored_at(each(0, 8)))
   expect volume.read(1) fails :damaged
 }
 
