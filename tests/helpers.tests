@@ -1,6 +1,6 @@
 // What any test of a volume may need. Each function works on the chip that its caller provides.
 
-import badblocks { Problem, Volume }
+import badblocks { Problem, Volume, mount }
 import badblocks/flash { Flash, Geometry }
 
 // With four spares, it has table blocks 0 to 7, home blocks 8 to 11 and spares 12 to 15.
@@ -66,3 +66,45 @@ pub fn flipped(image: [u8], bits: [Size]) -> List<u8> {
 
 // Decays a chosen bit, where `Chip.decay` picks one at random.
 pub fn flip_bit(place: Size, bit: Size) { overwrite(place, flipped(stored_at(place), [bit])) }
+
+// A count of the chip's operations.
+pub data Cost { erases: Int = 0, programs: Int = 0, reads: Int = 0 }
+
+pub fn Cost.is_read_only(self) -> Bool { @erases == 0 and @programs == 0 }
+
+pub fn cost_so_far() -> Cost {
+  Cost {
+    erases: Flash.erase.calls.size,
+    programs: Flash.program.calls.size,
+    reads: Flash.read.calls.size,
+  }
+}
+
+pub fn cost_since(earlier: Cost) -> Cost {
+  now = cost_so_far()
+  Cost {
+    erases: now.erases - earlier.erases,
+    programs: now.programs - earlier.programs,
+    reads: now.reads - earlier.reads,
+  }
+}
+
+// How many erases the table's blocks have had, in all.
+pub fn table_erases() -> Int { Flash.erase.calls.count(call => call.args.block < 8) }
+
+// The block has this value in every byte, and nothing is left for a call to put right first.
+pub fn expect_ordinary_costs(block: Int, value: Int) {
+  at_first = cost_so_far()
+  for _ in 0..100 {
+    var volume = mount()
+    earlier = cost_so_far()
+    expect volume.write_if_changed(block, filled(value)) == :unchanged
+    expect cost_since(earlier) == Cost { reads: 1 }
+  }
+
+  var volume = mount()
+  expect cost_since(at_first).is_read_only()
+  earlier = cost_so_far()
+  volume.write(block, filled(value + 1))
+  expect cost_since(earlier) == Cost { erases: 1, programs: 1, reads: 1 }
+}

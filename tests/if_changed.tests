@@ -3,7 +3,7 @@
 import badblocks { Change, Volume, format, mount }
 import badblocks/flash { Flash, PowerCut }
 import badblocks/simulated { Chip }
-import ./helpers { filled, flip_bit, meter_chip, reading, stored_at }
+import ./helpers { Cost, cost_since, cost_so_far, filled, flip_bit, meter_chip, reading, stored_at }
 
 with Flash = Chip.new(meter_chip)
 
@@ -14,22 +14,12 @@ fn meter_volume(spares: Size = 10, update_limit: Size = 3) -> Volume {
   volume
 }
 
-data Cost { erases: Int = 0, programs: Int = 0, reads: Int = 0 }
-
-fn cost_since(earlier: Cost = Cost {}) -> Cost {
-  Cost {
-    erases: Flash.erase.calls.size - earlier.erases,
-    programs: Flash.program.calls.size - earlier.programs,
-    reads: Flash.read.calls.size - earlier.reads,
-  }
-}
-
 test "saving the same contents takes one read, and an ordinary write still rewrites them" {
   var volume = meter_volume(update_limit: each(3, 0))
   erases = Flash.erase_count(8)
   for done in 0..1000 {
     if done == 500 { volume = mount() }
-    earlier = cost_since()
+    earlier = cost_so_far()
     expect volume.write_if_changed(0, filled(1)) == :unchanged
     expect cost_since(earlier) == Cost { reads: 1 }
   }
@@ -40,7 +30,7 @@ test "saving the same contents takes one read, and an ordinary write still rewri
 
 test "saving new contents takes a write and one more read" {
   var volume = meter_volume()
-  earlier = cost_since()
+  earlier = cost_so_far()
   expect volume.write_if_changed(0, filled(2)) == :changed
   expect cost_since(earlier) == Cost { erases: 1, programs: 1, reads: 2 }
   expect volume.read(0) == filled(2)
@@ -117,7 +107,7 @@ test "a power cut can spoil a block only if it has changed" {
 test "a block that an update wrote is compared like any other" {
   var volume = meter_volume()
   volume.update([Change { block: 0, bytes: filled(11) }, Change { block: 1, bytes: filled(12) }])
-  earlier = cost_since()
+  earlier = cost_so_far()
   expect volume.write_if_changed(1, filled(12)) == :unchanged
   expect cost_since(earlier) == Cost { reads: 1 }
   expect volume.write_if_changed(0, filled(1)) == :changed
@@ -127,7 +117,7 @@ test "a block that an update wrote is compared like any other" {
 
 test "a bad block number or size is refused in that order, and touches nothing" {
   var volume = meter_volume()
-  earlier = cost_since()
+  earlier = cost_so_far()
   short = List.filled(511, u8(1))
   for block in [42, -1] {
     expect volume.write_if_changed(block, short) fails :no_such_block

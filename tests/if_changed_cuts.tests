@@ -4,12 +4,10 @@
 import badblocks { Change, mount }
 import badblocks/flash { Flash, PowerCut }
 import badblocks/simulated { Chip }
-import ./helpers { filled, meter_chip }
+import ./helpers { cost_since, cost_so_far, filled, meter_chip }
 import ./payment { all_new, all_old, outcome, the_update, written_volume }
 
 with Flash = Chip.new(meter_chip)
-
-fn changes_so_far() -> Int { Flash.erase.calls.size + Flash.program.calls.size }
 
 // The write fails at home, fills the spare at 54 in three operations, and saves the table in nine.
 test "unchanged bytes in a spare are acknowledged only once the table leads to them" {
@@ -33,9 +31,9 @@ test "unchanged bytes aren't acknowledged while the table can't be saved" {
   expect volume.write(0, filled(21)) fails :table_not_saved
   expect volume.read(0) == filled(21) and mount().read(0) == filled(1)
 
-  earlier = changes_so_far()
+  earlier = cost_so_far()
   expect volume.write_if_changed(0, filled(21)) fails :table_not_saved
-  expect changes_so_far() == earlier
+  expect cost_since(earlier).is_read_only()
 }
 
 test "an unchanged save replaces a missing copy of the table, just once" {
@@ -46,9 +44,9 @@ test "an unchanged save replaces a missing copy of the table, just once" {
   expect volume.write_if_changed(0, filled(1)) == :unchanged
   Flash.decay(each(0, 1))
 
-  earlier = changes_so_far()
+  earlier = cost_so_far()
   expect volume.write_if_changed(0, filled(1)) == :unchanged
-  expect changes_so_far() == earlier and Flash.erase_count(8) == erases
+  expect cost_since(earlier).is_read_only() and Flash.erase_count(8) == erases
   expect mount().read(0) == filled(1)
 }
 
@@ -68,9 +66,9 @@ test "after an update that's cut at any point, a save is compared with what the 
     if is_same { expect Flash.erase_count(8) == erases }
     expect outcome(mount()) == [:all(u8(value)), shown[1], shown[2]]
 
-    earlier = changes_so_far()
+    earlier = cost_so_far()
     expect volume.write_if_changed(0, filled(value)) == :unchanged
-    expect changes_so_far() == earlier
+    expect cost_since(earlier).is_read_only()
 
     // Finishing the update doesn't undo it either.
     volume = mount()
@@ -106,7 +104,7 @@ test "saving what a stuck update shows succeeds, and wears nothing" {
   var volume = written_volume(spares: 0)
   Flash.set_defect(volume.physical_block(1), :program_tears)
   expect volume.update(the_update()) fails :out_of_spares
-  earlier = changes_so_far()
+  earlier = cost_so_far()
   for _ in 0..2 {
     for change in the_update() {
       expect volume.write_if_changed(change.block, change.bytes) == :unchanged
@@ -115,6 +113,6 @@ test "saving what a stuck update shows succeeds, and wears nothing" {
     volume = mount()
   }
 
-  expect changes_so_far() == earlier and outcome(volume) == all_new()
+  expect cost_since(earlier).is_read_only() and outcome(volume) == all_new()
   expect volume.write_if_changed(0, filled(1)) fails :out_of_spares
 }

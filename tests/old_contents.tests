@@ -4,7 +4,7 @@
 import badblocks { Change, Problem, Volume, format, mount, reformat }
 import badblocks/flash { Flash, Geometry, PowerCut }
 import badblocks/simulated { Chip }
-import ./helpers { Reading, filled, flipped, overwrite, reading, stored_at }
+import ./helpers { Reading, expect_ordinary_costs, filled, flipped, overwrite, reading, stored_at }
 
 // With eight spares, its homes are 8 to 11. With five and a limit of 2, its record is at 12.
 const geometry = Geometry { block_count: 20, block_size: 64 }
@@ -135,21 +135,7 @@ test "once a write has followed a cut one, saves and writes cost what they alway
   for edit chip in chips {
     chip.set_defect(1, none)
     write(edit chip, 2, 2)
-    with Flash = edit chip {
-      (erases, programs) = (Flash.erase.calls.size, Flash.program.calls.size)
-      for _ in 0..100 {
-        var volume = mount()
-        expect volume.write_if_changed(2, filled(2)) == :unchanged
-      }
-
-      expect Flash.erase.calls.size == erases and Flash.program.calls.size == programs
-
-      var volume = mount()
-      reads = Flash.read.calls.size
-      volume.write(2, filled(3))
-      expect Flash.erase.calls.size == erases + 1 and Flash.program.calls.size == programs + 1
-      expect Flash.read.calls.size == reads + 1
-    }
+    with Flash = edit chip { expect_ordinary_costs(block: 2, value: 2) }
   }
 }
 

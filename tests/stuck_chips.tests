@@ -4,7 +4,7 @@
 import badblocks { Change, Problem, Volume, format, mount, reformat }
 import badblocks/flash { Flash, Geometry, PowerCut, erased_byte }
 import badblocks/simulated { Chip, Defect }
-import ./helpers { filled, flip_bit, overwrite, reading }
+import ./helpers { expect_ordinary_costs, filled, flip_bit, overwrite, reading }
 
 data Layout { geometry: Geometry, spares: Size, limit: Size }
 
@@ -119,23 +119,7 @@ test "a half-erased copy of the table is replaced, even if it won't erase" {
 }
 
 test "once a half-erased copy has been replaced, saves and writes cost what they always have" {
-  with Flash = after_half_erase(0, :erase_fails) {
-    (erases, programs) = (Flash.erase.calls.size, Flash.program.calls.size)
-    for _ in 0..100 {
-      var volume = mount()
-      reads = Flash.read.calls.size
-      expect volume.write_if_changed(0, filled(2)) == :unchanged
-      expect Flash.read.calls.size == reads + 1
-    }
-
-    expect Flash.erase.calls.size == erases and Flash.program.calls.size == programs
-
-    var volume = mount()
-    reads = Flash.read.calls.size
-    volume.write(0, filled(3))
-    expect Flash.erase.calls.size == erases + 1 and Flash.program.calls.size == programs + 1
-    expect Flash.read.calls.size == reads + 1
-  }
+  with Flash = after_half_erase(0, :erase_fails) { expect_ordinary_costs(block: 0, value: 2) }
 }
 
 // Flips a bit of physical block 0, which otherwise won't erase.

@@ -3,7 +3,9 @@
 import badblocks { Change, Volume, format, mount, reformat }
 import badblocks/flash { Flash, PowerCut }
 import badblocks/simulated { Chip, Defect }
-import ./helpers { Reading, filled, flip_bit, meter_chip, overwrite, reading }
+import ./helpers {
+  Reading, cost_since, cost_so_far, filled, flip_bit, meter_chip, overwrite, reading,
+}
 import ./payment { all_new, all_old, outcome, the_update, written_volume }
 
 with Flash = Chip.new(meter_chip)
@@ -42,10 +44,10 @@ fn expect_whole(volume: Volume) {
 test "an update that's cut at any point is old or new, and nothing is written to show that" {
   var (chip, volume) = after_cut(each(0..=update_points), seed: each(0..20))
   with Flash = edit chip {
-    changes = Flash.erase.calls.size + Flash.program.calls.size
+    earlier = cost_so_far()
     expect_whole(volume)
     expect_whole(mount())
-    expect Flash.erase.calls.size + Flash.program.calls.size == changes
+    expect cost_since(earlier).is_read_only()
   }
 }
 

@@ -3,35 +3,33 @@
 import badblocks { Change, format, mount }
 import badblocks/flash { Flash }
 import badblocks/simulated { Chip, Defect }
-import ./helpers { Reading, chip_contents, filled, meter_chip, reading, readings }
+import ./helpers {
+  Reading, chip_contents, cost_since, cost_so_far, filled, meter_chip, reading, readings,
+  table_erases,
+}
 import ./payment { all_new, all_old, outcome, the_update, written_volume }
 
 with Flash = Chip.new(meter_chip)
 
-// How many erases the physical blocks in this range have had.
-fn erases(from: Size, to: Size) -> Int {
-  List.filled_by(to - from, at => Int(Flash.erase_count(from + at))).sum()
-}
-
 test "an update takes 2k + 2 erases, and uses no spare and no table block" {
   var volume = written_volume()
-  earlier = erases(0, 64)
+  earlier = cost_so_far()
   volume.update(the_update())
-  expect erases(0, 64) - earlier <= 8
+  expect cost_since(earlier).erases <= 8
   expect outcome(volume) == all_new() and outcome(mount()) == all_new()
   expect mount().update_limit() == 3
 
   for _ in 0..1000 { volume.update(the_update()) }
-  expect volume.spares_left() == 10 and erases(0, 8) == 2
+  expect volume.spares_left() == 10 and table_erases() == 2
 }
 
 test "an update of any size costs that, before or after a restart" {
   count = each(1..=8)
   var volume = format(10, update_limit: 8)
   for round in 0..3 {
-    earlier = erases(0, 64)
+    earlier = cost_so_far()
     volume.update(List.filled_by(count, block => Change { block, bytes: filled(round + block) }))
-    expect erases(0, 64) - earlier <= 2 * count + 2
+    expect cost_since(earlier).erases <= 2 * count + 2
     if round == 1 { volume = mount() }
     for block in 0..count { expect volume.read(block) == filled(round + block) }
   }

@@ -1,7 +1,7 @@
 import badblocks { Volume, format, mount, reformat }
 import badblocks/flash { Flash, Geometry }
 import badblocks/simulated { Chip, Defect }
-import ./helpers { overwrite, pattern, small_chip, stored_at }
+import ./helpers { overwrite, pattern, small_chip, stored_at, table_erases }
 
 with Flash = Chip.new(small_chip)
 
@@ -21,10 +21,6 @@ fn expect_others_intact(edit volume: Volume, changed: Int) {
 // An ignored erase does no harm to a block that's still blank.
 fn soil(blocks: [Size]) {
   for block in blocks { _ = Flash.program(block, [u8(0); 64]) }
-}
-
-fn table_erases() -> Int {
-  List.filled_by(8, block => Int(Flash.erase_count(block))).sum()
 }
 
 test "what's written reads back, before and after a restart" {
