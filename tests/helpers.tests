@@ -1,7 +1,8 @@
-// What any test of a volume may need. Each function works on the chip that its caller provides.
+// What any test may need. A function that isn't passed a chip uses the one in its caller's `with`.
 
 import badblocks { Problem, Volume, mount }
-import badblocks/flash { Flash, Geometry }
+import badblocks/flash { Flash, Geometry, PowerCut }
+import badblocks/simulated { Chip }
 
 // With four spares, it has table blocks 0 to 7, home blocks 8 to 11 and spares 12 to 15.
 pub const small_chip = Geometry { block_count: 16, block_size: 64 }
@@ -107,4 +108,22 @@ pub fn expect_ordinary_costs(block: Int, value: Int) {
   earlier = cost_so_far()
   volume.write(block, filled(value + 1))
   expect cost_since(earlier) == Cost { erases: 1, programs: 1, reads: 1 }
+}
+
+// Makes a call with the power cut after this many operations, and then restores the power. Returns
+// whether the call got to its end. It's handed the chip, since a `with` here wouldn't reach it.
+pub fn finishes(edit chip: Chip, cut: Size, call: fn(edit Chip) fails Problem | PowerCut) -> Bool {
+  var is_finished = true
+  chip.cut_power_after(cut)
+  call(edit chip) catch PowerCut(_) { is_finished = false }
+  chip.restore_power()
+  is_finished
+}
+
+// Cuts a call at each point in turn. Call `cut_next` on a fresh chip until `is_finished`.
+pub data Cuts { next: Size = 0, is_finished: Bool = false }
+
+pub fn Cuts.cut_next(edit self, edit chip: Chip, call: fn(edit Chip) fails Problem | PowerCut) {
+  @is_finished = finishes(edit chip, @next, call)
+  @next += 1
 }

@@ -4,7 +4,9 @@
 import badblocks { Change, Problem, Volume, format, mount, reformat }
 import badblocks/flash { Flash, Geometry, PowerCut }
 import badblocks/simulated { Chip }
-import ./helpers { Reading, expect_ordinary_costs, filled, flipped, overwrite, reading, stored_at }
+import ./helpers {
+  Cuts, Reading, expect_ordinary_costs, filled, finishes, flipped, overwrite, reading, stored_at,
+}
 
 // With eight spares, its homes are 8 to 11. With five and a limit of 2, its record is at 12.
 const geometry = Geometry { block_count: 20, block_size: 64 }
@@ -36,27 +38,19 @@ fn expect_after_any_flip(take chip: Chip, place: Size, blocks: [Int], expected: 
   }
 }
 
-// Restarts, and returns whether the write got to its end.
-fn cut_write(edit chip: Chip, block: Int, value: u8, cut: Size) -> Bool {
-  var volume = with Flash = edit chip { mount() }, is_done = true
-  chip.cut_power_after(cut)
-  with Flash = edit chip {
-    volume.write(block, filled(value)) catch PowerCut(_) { is_done = false }
-  }
+// What a cut at each point leaves, of a write to this chip after a restart.
+fn after_each_write_cut(chip: Chip, block: Int, value: u8) -> List<Chip> {
+  var chips = List<Chip>(), cuts = Cuts {}
+  while not cuts.is_finished {
+    var left = copy chip, volume = with Flash = edit left { mount() }
+    cuts.cut_next(edit left, (edit cut) => with Flash = edit cut {
+      volume.write(block, filled(value))
+    })
 
-  chip.restore_power()
-  is_done
-}
-
-// What a cut at each point leaves, of a write to this chip.
-fn after_each_cut(chip: Chip, block: Int, value: u8) -> List<Chip> {
-  var chips = List<Chip>()
-  loop {
-    var left = copy chip
-    is_done = cut_write(edit left, block, value, cut: chips.size)
     chips.push(left)
-    if is_done { return chips }
   }
+
+  chips
 }
 
 // The same of an update of blocks 0 and 1 with 2s, on the volume that `prepare` leaves.
@@ -64,21 +58,13 @@ fn after_each_update_cut(
   seed: Int,
   prepare: fn(edit Chip) -> Volume fails Problem | PowerCut,
 ) -> List<Chip> {
-  var chips = List<Chip>(), is_done = false
-  while not is_done {
+  var chips = List<Chip>(), cuts = Cuts {}
+  while not cuts.is_finished {
     var chip = Chip.new(geometry, seed: seed), volume = prepare(edit chip)
-    chip.cut_power_after(chips.size)
-    is_done = true
-    with Flash = edit chip {
-      volume.update(both(2)) catch e {
-        match e {
-          PowerCut(_) => is_done = false
-          Problem(problem) => expect problem == :out_of_spares and volume.spares_left() == 0
-        }
-      }
-    }
+    cuts.cut_next(edit chip, (edit cut) => with Flash = edit cut {
+      volume.update(both(2)) catch :out_of_spares { expect volume.spares_left() == 0 }
+    })
 
-    chip.restore_power()
     chips.push(chip)
   }
 
@@ -95,7 +81,7 @@ fn after_cut_moves(seed: Int) -> List<Chip> {
 
   chip.set_defect(1, :erase_fails)
   chip.set_defect(2, :flipped_bit)
-  after_each_cut(chip, 1, 1)
+  after_each_write_cut(chip, 1, 1)
 }
 
 fn write(edit chip: Chip, block: Int, value: u8) {
@@ -114,7 +100,9 @@ test "a cut write doesn't undo an acknowledged one" {
 
     chip.set_defect(1, :erase_fails)
     chip.set_defect(2, :erase_ignored)
-    for left in after_each_cut(chip, 3, 1) { expect shown(left, [0, 2]) == [:all(1), :all(2)] }
+    for left in after_each_write_cut(chip, 3, 1) {
+      expect shown(left, [0, 2]) == [:all(1), :all(2)]
+    }
   }
 }
 
@@ -223,7 +211,7 @@ test "the outcome of an update that a restart showed stays through a cut write" 
   for edit chip in chips {
     noted = whole_outcome(chip)
     chip.set_defect(0, :erase_ignored)
-    for left in after_each_cut(chip, 3, 1) { expect shown(left, [0, 1]) == noted }
+    for left in after_each_write_cut(chip, 3, 1) { expect shown(left, [0, 1]) == noted }
   }
 }
 
@@ -239,21 +227,15 @@ test "data that a cut reformat gave up doesn't return" {
   lost.set_defect(8, :erase_fails)
   lost.set_defect(0, :erase_ignored)
 
-  var cut = 0, is_done = false
-  while not is_done {
+  var cuts = Cuts {}
+  while not cuts.is_finished {
     var chip = copy lost
-    chip.cut_power_after(cut)
-    cut += 1
-    with Flash = edit chip {
-      is_done = true
-      _ = reformat(8) catch PowerCut(_) { is_done = false }
-    }
-
-    chip.restore_power()
+    cuts.cut_next(edit chip, (edit cut) => with Flash = edit cut { _ = reformat(8) })
     with Flash = edit chip {
       image = stored_at(8)
       volume = mount() catch Problem(problem) {
-        expect not is_done and problem == if image == earlier { :table_lost } else { :no_table }
+        expect not cuts.is_finished
+        expect problem == if image == earlier { :table_lost } else { :no_table }
         continue
       }
 
@@ -287,7 +269,8 @@ test "a cut erase doesn't mend the table of an update that a restart showed as o
   for _ in 0..2000 {
     chip.decay(19)  // This spare is unused, so it only changes how the erase is torn.
     var left = copy chip
-    _ = cut_write(edit left, 3, 2, cut: 1)
+    volume = with Flash = edit left { mount() }
+    _ = finishes(edit left, 1, (edit cut) => with Flash = edit cut { volume.write(3, filled(2)) })
     expect shown(left, [0, 1]) == noted
   }
 }

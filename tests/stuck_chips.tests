@@ -2,9 +2,9 @@
 // the ticket's cases. Their sizes are ones at which it's one bit from a good checksum.
 
 import badblocks { Change, Problem, Volume, format, mount, reformat }
-import badblocks/flash { Flash, Geometry, PowerCut, erased_byte }
+import badblocks/flash { Flash, Geometry, erased_byte }
 import badblocks/simulated { Chip, Defect }
-import ./helpers { expect_ordinary_costs, filled, flip_bit, overwrite, reading }
+import ./helpers { Cuts, expect_ordinary_costs, filled, flip_bit, overwrite, reading }
 
 data Layout { geometry: Geometry, spares: Size, limit: Size }
 
@@ -32,19 +32,12 @@ test "a chip can be written and updated after a cut at any point in a remapping"
   set_time_limit(120s)
   shape = each(usual, layout(2295, 520, 95, 4), layout(27, 131_072, 3, 2))
   seed = each(0..20)
-  var cut = 0, is_done = false
-  while not is_done {
+  var cuts = Cuts {}
+  while not cuts.is_finished {
     var chip = Chip.new(shape.geometry, seed: seed)
     var volume = with Flash = edit chip { start(shape) }
     chip.set_defect(9, :erase_fails)
-    chip.cut_power_after(cut)
-    cut += 1
-    with Flash = edit chip {
-      is_done = true
-      volume.write(1, filled(1)) catch PowerCut(_) { is_done = false }
-    }
-
-    chip.restore_power()
+    cuts.cut_next(edit chip, (edit cut) => with Flash = edit cut { volume.write(1, filled(1)) })
     with Flash = edit chip {
       volume = mount()
       volume.write(0, filled(2))
@@ -66,17 +59,13 @@ test "a chip can be formatted after a cut reformat" {
   with Flash = edit lost { _ = start(usual) }
   for place in [0, 1] { lost.decay(place) }
 
-  var cut = 500, is_done = false
-  while not is_done {
+  var cuts = Cuts { next: 500 }
+  while not cuts.is_finished {
     var chip = copy lost
-    chip.cut_power_after(cut)
-    cut += 1
-    with Flash = edit chip {
-      is_done = true
-      _ = reformat(usual.spares, usual.limit) catch PowerCut(_) { is_done = false }
-    }
+    cuts.cut_next(edit chip, (edit cut) => with Flash = edit cut {
+      _ = reformat(usual.spares, usual.limit)
+    })
 
-    chip.restore_power()
     with Flash = edit chip {
       var volume = mount() catch e {
         match e {

@@ -4,7 +4,8 @@ import badblocks { Change, Volume, format, mount, reformat }
 import badblocks/flash { Flash, PowerCut }
 import badblocks/simulated { Chip, Defect }
 import ./helpers {
-  Reading, cost_since, cost_so_far, filled, flip_bit, meter_chip, overwrite, reading,
+  Cuts, Reading, cost_since, cost_so_far, filled, finishes, flip_bit, meter_chip, overwrite,
+  reading,
 }
 import ./payment { all_new, all_old, outcome, the_update, written_volume }
 
@@ -19,15 +20,8 @@ const update_points = 8 * 3 + 3 + 2
 const committed_at = 3 * 3 + 3
 
 // Returns whether the update got to its end.
-fn cut_update(edit chip: Chip, edit volume: Volume, cut: Size) -> Bool {
-  chip.cut_power_after(cut)
-  var is_done = true
-  with Flash = edit chip {
-    volume.update(the_update()) catch PowerCut(_) { is_done = false }
-  }
-
-  chip.restore_power()
-  is_done
+fn cut_update(edit chip: Chip, edit volume: Volume, point: Size) -> Bool {
+  finishes(edit chip, point, (edit cut) => with Flash = edit cut { volume.update(the_update()) })
 }
 
 fn after_cut(cut: Size, seed: Int) -> (Chip, Volume) {
@@ -123,19 +117,17 @@ test "an update that meets any defect is old or new, wherever it's cut" {
   var written = Chip.new(meter_chip, seed: seed)
   with Flash = edit written { _ = written_volume() }
   for place in 0..64 {
-    var cut = 0, is_done = false
-    while not is_done {
+    var cuts = Cuts {}
+    while not cuts.is_finished {
       var chip = copy written
       var volume = with Flash = edit chip { mount() }
       chip.set_defect(place, defect)
-      is_done = cut_update(edit chip, edit volume, cut)
+      cuts.cut_next(edit chip, (edit cut) => with Flash = edit cut { volume.update(the_update()) })
       with Flash = edit chip {
         expect_whole(volume)
         expect_whole(mount())
-        if is_done { expect outcome(mount()) == all_new() }
+        if cuts.is_finished { expect outcome(mount()) == all_new() }
       }
-
-      cut += 1
     }
   }
 }
