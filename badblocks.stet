@@ -1,7 +1,7 @@
 // Makes a cheap flash chip look like an unbroken run of good blocks.
 //
 //     var volume = badblocks.mount() catch Problem.no_table { badblocks.format(spares: 20) }
-//     volume.write(7, record)
+//     volume.write(7, bytes)
 //     stored = volume.read(7)
 //
 // Every call reaches the chip through the Flash port, and fails with PowerCut if the chip does.
@@ -527,7 +527,7 @@ pub fn Volume.write_if_changed(edit self, block: Int, bytes: [u8]) -> Comparison
     }
   }
 
-  // However it ends, saving what a block already holds spoils nothing.
+  // However it ends, passing it what a block already holds spoils nothing.
   claim every history: History {
     if was.began(history) and has_compared(history) and was.view(history).has(block, bytes) {
       @view(history).is_same_as(was.view(history))

@@ -6,7 +6,7 @@
 
 part of badblocks
 
-// What the volume has recorded about its table is true of the chip.
+// What the volume knows about its table is true of the chip.
 spec fn Volume.is_in_step(self, chip: Snapshot) -> Bool { @mirror.is_in_step(chip, @mapping) }
 
 // The bytes are where the volume looks for this block, and where any restart would.

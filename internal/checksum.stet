@@ -1,6 +1,6 @@
 // The checksum in a seal. It's a 32-bit CRC, with a polynomial that no standard uses.
 //
-// A CRC can't see a record turn into another if each ends with a CRC of the same polynomial,
+// A CRC can't see one entry turn into another if each ends with a CRC of the same polynomial,
 // whatever their starting values. So the layer mustn't share one with its users' data. This one was
 // drawn at random from the primitive ones, so it has no factor in common with a standard one, and a
 // change that repeats along a block doesn't cancel out.

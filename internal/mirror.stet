@@ -168,7 +168,7 @@ pub spec fn has_written_copies(current: Mapping, above: Int, highest: Int) -> Bo
   }
 }
 
-// Unless a copy has decayed, the block that it records as the newest has been left alone since
+// Unless a copy has decayed, the block that it takes for the newest has been left alone since
 // `earlier`, or has been given a checked copy. If it's complete, that copy has its highest number.
 pub spec fn Mirror.has_kept_a_copy(self, earlier: Mirror) -> Bool {
   has_found_decay() or @has_left_newest_alone(earlier) or @has_checked_newest()
@@ -376,7 +376,7 @@ pub fn load(chip_blocks: BlockCount, edit image: [u8]) -> (Mirror, Mapping?) fai
   (mirror, found)
 }
 
-// What it has recorded is true of the chip: no copy is numbered higher than it knows, the newest
+// What it knows is true of the chip: no copy is numbered higher than it knows, the newest
 // block is sound, and if it's complete, that block has the highest number and agrees with
 // `current`.
 pub spec fn Mirror.is_in_step(self, chip: Snapshot, current: Mapping) -> Bool {
@@ -393,7 +393,7 @@ pub spec fn Mirror.is_in_step(self, chip: Snapshot, current: Mapping) -> Bool {
 }
 
 // The mapping in this block, if some restart could take it. Since a later save may erase any copy
-// but the one that's recorded as newest, that's so of each sound copy that isn't older.
+// but the one that it takes for the newest, that's so of each sound copy that isn't older.
 pub spec fn Mirror.candidate_at(self, chip: Snapshot, at: Int) -> Mapping? {
   if @newest is some(newest) and chip.number_at(at) >= chip.number_at(newest) {
     chip.copy_at(at)

@@ -242,7 +242,7 @@ test "an erase that gets through a copy's first bytes leaves no seal, whatever w
   }
 }
 
-// The last version could get there, by outranking what a cut had left.
+// The version before the reserve could get there, by outranking what a cut had left.
 test "saves go on from the last ordinary numbers, through a cut at any point" {
   number: Number = (1 << 64) - each(2..=4)
   for block in [0, 1, 7] { plant(block, number, [1]) }

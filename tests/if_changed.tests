@@ -1,4 +1,4 @@
-// Writes a block only if it has changed. To "save" is to do that. These are the ticket's cases.
+// What `write_if_changed` answers and costs, when no earlier call has failed.
 
 import badblocks { Change, Volume, format, mount }
 import badblocks/flash { Flash, PowerCut }
@@ -14,7 +14,7 @@ fn meter_volume(spares: Size = 10, update_limit: Size = 3) -> Volume {
   volume
 }
 
-test "saving the same contents takes one read, and an ordinary write still rewrites them" {
+test "the same contents take one read, and an ordinary write still rewrites them" {
   var volume = meter_volume(update_limit: each(3, 0))
   erases = Flash.erase_count(8)
   for done in 0..1000 {
@@ -28,7 +28,7 @@ test "saving the same contents takes one read, and an ordinary write still rewri
   expect Flash.erase_count(8) == erases + 1
 }
 
-test "saving new contents takes a write and one more read" {
+test "new contents take a write and one more read" {
   var volume = meter_volume()
   earlier = cost_so_far()
   expect volume.write_if_changed(0, filled(2)) == :changed
@@ -39,7 +39,7 @@ test "saving new contents takes a write and one more read" {
   expect volume.write_if_changed(0, filled(2)) == :unchanged
 }
 
-test "a change to any one byte is saved" {
+test "a change to any one byte is written" {
   var volume = meter_volume()
   for at in reverse 0..512 {
     volume.write(0, filled(2))

@@ -1,5 +1,5 @@
-// Saves the bytes that a block already reads as, after a call that failed. "Unchanged" is an
-// acknowledgment, so a restart has to show them too.
+// Gives `write_if_changed` the bytes that a block already reads as, after a call that failed.
+// "Unchanged" is an acknowledgment, so a restart has to show them too.
 
 import badblocks { Change, mount }
 import badblocks/flash { Flash, PowerCut }
@@ -36,7 +36,7 @@ test "unchanged bytes aren't acknowledged while the table can't be saved" {
   expect cost_since(earlier).is_read_only()
 }
 
-test "an unchanged save replaces a missing copy of the table, just once" {
+test "a missing copy of the table is replaced just once, even for unchanged bytes" {
   _ = written_volume()
   Flash.decay(each(0, 1))
   var volume = mount()
@@ -50,7 +50,7 @@ test "an unchanged save replaces a missing copy of the table, just once" {
   expect mount().read(0) == filled(1)
 }
 
-test "after an update that's cut at any point, a save is compared with what the volume shows" {
+test "after an update that's cut at any point, bytes are compared with what the volume shows" {
   with Flash = Chip.new(meter_chip, seed: each(0..20)) {
     var volume = written_volume()
     Flash.cut_power_after(each(0..29))
@@ -78,7 +78,7 @@ test "after an update that's cut at any point, a save is compared with what the 
 }
 
 // The update is cut as its record is read back, so only a restart would show it as new.
-test "a cut in an unchanged save that calls an update off leaves that update whole" {
+test "a cut as write_if_changed calls an update off leaves that update whole" {
   with Flash = Chip.new(meter_chip, seed: each(0..20)) {
     var volume = written_volume()
     Flash.cut_power_after(3 * 3 + 3)
@@ -100,7 +100,7 @@ test "unchanged bytes aren't acknowledged while a record that won't erase would 
   expect volume.write_if_changed(5, filled(5)) == :unchanged
 }
 
-test "saving what a stuck update shows succeeds, and wears nothing" {
+test "what a stuck update shows counts as unchanged, and wears nothing" {
   var volume = written_volume(spares: 0)
   Flash.set_defect(volume.physical_block(1), :program_tears)
   expect volume.update(the_update()) fails :out_of_spares

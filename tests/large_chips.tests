@@ -22,7 +22,7 @@ test "a block of any size reads back whole, by either call" {
   }
 }
 
-test "a save compares the whole of a block of any size, at any number" {
+test "write_if_changed compares the whole of a block of any size, at any number" {
   (block_count, block_size) = each((66_000, 64), (16, 65), (16, 70_001))
   with Flash = Chip.new(Geometry { block_count, block_size }) {
     var volume = format(4), bytes = pattern(7)
@@ -37,7 +37,7 @@ test "a save compares the whole of a block of any size, at any number" {
 }
 
 // The test runner allocates for each call of the chip, so the count can't be 0.
-test "a save allocates no more than the read and the write that it stands for" {
+test "write_if_changed allocates no more than the read and the write that it stands for" {
   with Flash = Chip.new(large_blocks) {
     var volume = format(4), buffer = pattern(0)
     (first, second) = (pattern(1), pattern(2))

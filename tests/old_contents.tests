@@ -1,5 +1,5 @@
 // A second fault mustn't bring back old contents, by mending a block that a first one spoiled.
-// These are the ticket's cases. Each call is cut at every point, until it gets to its end.
+// Each test sets up one way in which that could happen, and most cut a call at every point.
 
 import badblocks { Change, Problem, Volume, format, mount, reformat }
 import badblocks/flash { Flash, Geometry, PowerCut }
@@ -118,7 +118,7 @@ test "a decayed bit in a cut write's table doesn't undo a later write" {
   }
 }
 
-test "once a write has followed a cut one, saves and writes cost what they always have" {
+test "once a write has followed a cut one, later calls cost no more than usual" {
   var chips = after_cut_moves(seed: each(0..20))
   for edit chip in chips {
     chip.set_defect(1, none)
@@ -165,7 +165,7 @@ test "a decayed bit in an abandoned update's record doesn't undo later writes" {
   }
 }
 
-test "a decayed bit in an abandoned update's record doesn't undo unchanged saves" {
+test "a decayed bit in an abandoned update's record doesn't undo what was found unchanged" {
   set_time_limit(120s)
   var chips = after_each_update_cut(each(0..20), (edit chip) => before_spoiled_record(edit chip, 5))
   for edit chip in chips {

@@ -41,7 +41,7 @@ fn Expected.show(edit self, shown: Reading) {
   if not @is_spoiled { @ruled_out = @allowed.filter(other => other != shown) }
 }
 
-// Writes a block, saves what it already holds, or updates it and perhaps another.
+// Writes a block, gives `write_if_changed` what it already holds, or updates one block or two.
 fn call(edit volume: Volume, edit model: [Expected], value: Int, edit rng: random.Rng) {
   block = rng.below(block_count)
   var changes: List<Change> = [Change { block, bytes: pattern(value) }]

@@ -1,5 +1,5 @@
-// What a cut erase leaves of a table mustn't stop a chip from being written or formatted. These are
-// the ticket's cases. Their sizes are ones at which it's one bit from a good checksum.
+// What a cut erase leaves of a table mustn't stop a chip from being written or formatted. The chips
+// here have sizes at which such a leftover happens to be one bit from a good checksum.
 
 import badblocks { Change, Problem, Volume, format, mount, reformat }
 import badblocks/flash { Flash, Geometry, erased_byte }
@@ -82,7 +82,7 @@ test "a chip can be formatted after a cut reformat" {
   }
 }
 
-// All but the seal of one copy is erased, and then block 0 is saved with 1s and written with 2s.
+// All but the seal of one copy is erased, and block 0 is then found unchanged and given 2s.
 fn after_half_erase(place: Size, defect: Defect?) -> Chip {
   var chip = Chip.new(usual.geometry)
   with Flash = edit chip {
@@ -107,7 +107,7 @@ test "a half-erased copy of the table is replaced, even if it won't erase" {
   with Flash = edit chip { expect reading(mount(), 0) == :all(2) }
 }
 
-test "once a half-erased copy has been replaced, saves and writes cost what they always have" {
+test "once a half-erased copy has been replaced, later calls cost no more than usual" {
   with Flash = after_half_erase(0, :erase_fails) { expect_ordinary_costs(block: 0, value: 2) }
 }
 
@@ -118,7 +118,7 @@ fn flip_in_bad_copy(edit chip: Chip, bit: Size) {
   chip.set_defect(0, :erase_fails)
 }
 
-test "a decayed bit in a half-erased copy neither undoes a write nor stops a save" {
+test "a decayed bit in a half-erased copy neither undoes a write nor stops write_if_changed" {
   set_time_limit(120s)
   var chip = after_half_erase(0, :erase_fails)
   first = each(0..32) * 1024

@@ -35,7 +35,7 @@ test "a limit has to leave a block for data" {
 }
 
 // The version before updates wrote these bytes.
-test "with no limit, the chip holds what it always has" {
+test "with no limit, the chip holds what it did before there were updates" {
   expect format(10).block_count() == 46 and mount().update_limit() == 0
   table = "0100000000000000" + "00ffffff" + "2e0000000a00000000000000" + "ff".repeat(488)
   for place, image in chip_contents() {

@@ -41,16 +41,15 @@ fn Model.expect_restart(edit self, take allowed: List<View>) {
 
 type Ending = acknowledged | refused(Problem) | cut
 
-// With :save, it's `write_if_changed`.
-type Call = update | write | save
+type Call = update | write | write_if_changed
 
-// Updates the blocks, or writes or saves just the first.
+// Updates the blocks, or writes just the first.
 fn attempt(edit volume: Volume, changes: [Change], call: Call, shown: View) -> Ending {
   (block, bytes) = (changes[0].block, changes[0].bytes)
   match call {
     :update => volume.update(changes)
     :write => volume.write(block, bytes)
-    :save => {
+    :write_if_changed => {
       is_unchanged = volume.write_if_changed(block, bytes) == :unchanged
       expect is_unchanged == (shown[block] == Reading.of(bytes))
     }
@@ -98,8 +97,8 @@ fn Model.check_write(edit self, volume: Volume, change: Change, ending: Ending) 
   }
 }
 
-// A save of what the volume shows spoils nothing, however it ends.
-fn Model.check_same_save(edit self, volume: Volume, change: Change, ending: Ending) {
+// A `write_if_changed` of what the volume shows spoils nothing, however it ends.
+fn Model.check_unchanged(edit self, volume: Volume, change: Change, ending: Ending) {
   expect readings(volume) == @shown
   @expect_restart([copy @shown])
   if ending is :acknowledged {
@@ -115,7 +114,7 @@ test "a chip's whole life of updates and writes agrees with a plain list of bloc
   set_time_limit(120s)
   var rng = random.new(seed)
   limit = each(1, 3, 5)
-  writing: Call = each(:write, :save)
+  writing: Call = each(:write, :write_if_changed)
   spares = [0, 2, 8][rng.below(3)]
   glitches = [0.0, 0.0, 0.02][rng.below(3)]
   chip_blocks = 8 + block_count + limit + 1 + spares
@@ -148,16 +147,16 @@ test "a chip's whole life of updates and writes agrees with a plain list of bloc
         model.check_update(volume, changes, ending)
       }
 
-      if writing is :save and rng.below(2) == 0 {
+      if writing is :write_if_changed and rng.below(2) == 0 {
         block = rng.below(block_count)
         if copy model.shown[block] is :mixed(bytes) {
           if rng.below(2) == 0 { Flash.cut_power_after(rng.below(12)) }
           same = Change { block, bytes }
           erases = Flash.erase_count(volume.physical_block(block))
-          saved = attempt(edit volume, [same], :save, model.shown)
+          same_ending = attempt(edit volume, [same], :write_if_changed, model.shown)
           Flash.restore_power()
           expect Flash.erase_count(volume.physical_block(block)) == erases
-          model.check_same_save(volume, same, saved)
+          model.check_unchanged(volume, same, same_ending)
         }
       }
 

@@ -1,4 +1,4 @@
-// Updates several blocks at once. These are the ticket's cases that need no power cut.
+// What an update does, costs and refuses while the power stays on. update_cuts.tests cuts it.
 
 import badblocks { Change, format, mount }
 import badblocks/flash { Flash }
@@ -35,7 +35,7 @@ test "an update of any size costs that, before or after a restart" {
   }
 }
 
-test "after an update, a write and a read cost what they always have" {
+test "after an update, a write and a read cost no more than usual" {
   var volume = written_volume()
   volume.update(the_update())
   if each(false, true) { Flash.decay(50) }

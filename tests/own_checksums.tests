@@ -102,8 +102,8 @@ fn Checksum.of(self, bytes: [u8]) -> List<u8> {
   copy number.le_bytes()[..size]
 }
 
-// An erased record is just one that a record could turn into, and this tries any.
-test "a record that turns into another valid one is noticed, with any checksum and at any offset" (
+// An erased entry is just one that an entry could turn into, and this tries any.
+test "an entry that turns into another valid one is noticed, with any checksum and at any offset" (
   seed: u32,
 ) {
   var rng = random.new(seed), volume = format(10)
@@ -112,16 +112,16 @@ test "a record that turns into another valid one is noticed, with any checksum a
       value = rng.bytes(rng.between(1, if rng.below(2) == 0 { 8 } else { 504 }))
       other = if rng.below(2) == 0 { rng.bytes(value.size) } else { value.map(_ => u8(0xff)) }
       if other == value { continue }
-      records = [value, other].map(bytes => {
+      entries = [value, other].map(bytes => {
         sum = checksum.of(bytes)
         bytes + if is_big_endian { sum.reversed() } else { sum }
       })
 
       var written = rng.bytes(512)
-      at = rng.between(0, 512 - records[0].size)
-      written[at..at + records[0].size].copy_from(records[0])
+      at = rng.between(0, 512 - entries[0].size)
+      written[at..at + entries[0].size].copy_from(entries[0])
       volume.write(0, written)
-      overwrite(volume.physical_block(0), records[1], at)
+      overwrite(volume.physical_block(0), entries[1], at)
       expect volume.read(0) fails :damaged
     }
   }
