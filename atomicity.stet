@@ -82,23 +82,6 @@ spec fn is_updated(view: View, earlier: View, changes: [Change]) -> Bool {
     }
 }
 
-spec fn Volume.has_shape_of(self, other: Volume) -> Bool {
-  @mapping.has_layout_of(other.mapping) and @image.size == other.image.size
-}
-
-// The call failed for one of the causes that a write has.
-spec fn Volume.has_cause_for(self, problem: Problem) -> Bool {
-  match problem {
-    :out_of_spares => @spares_left() == 0 and blocks.write returned false
-    :table_not_saved => @mirror.is_worn_out()
-    else => false
-  }
-}
-
-spec fn has_lost_power() -> Bool {
-  blocks.write failed PowerCut or Flash.is_marked_bad failed PowerCut or Flash.read failed PowerCut
-}
-
 // It has changed only slots, and the first of those hold these changes.
 spec fn Volume.has_staged(self, was: Volume, history: History, staged: [Change]) -> Bool {
   (every block in 0..=@block_count() { @now(history).at(block) == was.now(history).at(block) })

@@ -1,0 +1,218 @@
+// The step that every write and update is made of. It writes one block and reads it back, moves it
+// to a spare if that fails, and keeps the table saved.
+
+part of badblocks
+
+// Writes any of the mapping's blocks, whether the user's or the journal's. The label is the number
+// of the block whose contents these are.
+fn Volume.store(edit self, block: Size, label: BlockCount, bytes: [u8]) fails Problem | PowerCut {
+  require block < @mapping.block_count(), bytes.size == @block_size()
+
+  // Whether it succeeds, fails or is cut short, no other block is moved, erased or programmed.
+  claim @mapping.has_layout_of((old self).mapping)
+  claim every other in 0..@mapping.block_count() {
+    other == block or @mapping.find(other) == (old self).mapping.find(other)
+  }
+
+  claim before Flash.erase(target) { not (old self).holds_other_block(target, block) }
+  claim before Flash.program(target, _) { not (old self).holds_other_block(target, block) }
+
+  // It's acknowledged only once these bytes, sealed as `read` expects, have been checked where the
+  // block now is, and the table is saved.
+  claim if succeeds {
+    last blocks.write(@mapping.find(block), image, _) returned true
+      and blocks.holds(image, label, bytes)
+  }
+
+  claim if succeeds { @mirror.is_complete }
+
+  // The table counts as saved only while the last one that was saved has every block where it is.
+  claim if @mirror.is_complete {
+    (last Mirror.save(_, saved, _, _) returned true and saved.agrees_with(@mapping))
+      or (Mirror.save never called
+        and (old self).mirror.is_complete
+        and (old self).mapping.agrees_with(@mapping))
+  }
+
+  // A complete table is left alone unless the block has moved.
+  claim if (old self).mirror.is_complete {
+    Mirror.save never called or @mapping.find(block) != (old self).mapping.find(block)
+  }
+
+  // It fails only for a cause, and says which.
+  claim if fails PowerCut(_) { has_lost_power() }
+  claim if fails Problem(problem) { @has_cause_for(problem) }
+
+  // From the rest, durability.stet proves what the chip then holds.
+  claim never uses Flash except [blocks.write, blocks.erase, Flash.is_marked_bad, Flash.read]
+  claim blocks.erase never called
+  claim @stores.value == (old self).stores.value + 1
+  claim @mirror.has_kept_a_copy((old self).mirror)
+  claim every target: Int {
+    if blocks.was_touched(target) {
+      target < table_block_count or (old self).mapping.is_free_for(block, target)
+    }
+  }
+
+  claim every target: Int, image: List<u8> {
+    if Flash.program(target, image) called {
+      target < table_block_count or blocks.holds(image, label, bytes)
+    }
+  }
+
+  claim @has_written_tables(old self, @midway_number())
+  claim (old self).mirror.is_complete
+    or has_found_decay()
+    or @mirror.has_checked_newest()
+    or every target: Int { target < table_block_count or not blocks.was_touched(target) }
+  claim if @mapping.place_of(block) is some(moved) and (old self).mapping.place_of(block) != moved {
+    last blocks.write(moved, image, _) returned true and blocks.holds(image, label, bytes)
+  }
+
+  @stores = proof_only(Count { value: @stores.value + 1 })
+
+  // After an unfinished save, a restart might look for this block somewhere else.
+  if not @mirror.is_complete { @save_table() }
+
+  // The data goes first, so that no table ever leads to a spare that doesn't have it yet.
+  place = @mapping.find(block)
+  @write_data(block, label, bytes)
+  prove @mirror.has_kept_a_copy((old self).mirror)
+  prove every target in 0..table_block_count, image: List<u8> {
+    if Flash.program(target, image) called {
+      (old self).mirror.number < number_of(image) <= @mirror.number
+        and is_copy_of(image, (old self).mapping)
+    }
+  }
+
+  prove last blocks.write(@mapping.find(block), image, _) returned true
+    and blocks.holds(image, label, bytes)
+  if @mapping.find(block) != place { @save_table() }
+}
+
+spec fn Volume.has_shape_of(self, other: Volume) -> Bool {
+  @mapping.has_layout_of(other.mapping) and @image.size == other.image.size
+}
+
+// The call failed for one of the causes that a write has.
+spec fn Volume.has_cause_for(self, problem: Problem) -> Bool {
+  match problem {
+    :out_of_spares => @spares_left() == 0 and blocks.write returned false
+    :table_not_saved => @mirror.is_worn_out()
+    else => false
+  }
+}
+
+spec fn has_lost_power() -> Bool {
+  blocks.write failed PowerCut or Flash.is_marked_bad failed PowerCut or Flash.read failed PowerCut
+}
+
+// Writes a block where it is, or if that fails, moves it to a spare.
+fn Volume.write_data(edit self, block: Size, label: BlockCount, bytes: [u8]) {
+  require block < @mapping.block_count(), bytes.size == @block_size()
+
+  // It leaves the table alone, and moves no block but this one.
+  claim identical(@mirror, old @mirror)
+  claim if @mirror.newest is some(newest) { not blocks.was_touched(newest) }
+  claim @mapping.has_layout_of((old self).mapping)
+  claim every other in 0..@mapping.block_count() {
+    other == block or @mapping.find(other) == (old self).mapping.find(other)
+  }
+
+  claim if fails or @mapping.find(block) == (old self).mapping.find(block) {
+    @mapping.agrees_with((old self).mapping)
+  }
+
+  // It writes nothing but these bytes, in the block's own place or in unused spares.
+  claim before Flash.erase(target) { (old self).mapping.is_free_for(block, target) }
+  claim before Flash.program(target, _) { (old self).mapping.is_free_for(block, target) }
+  claim every target: Int {
+    if blocks.was_touched(target) {
+      target >= table_block_count and (old self).mapping.is_free_for(block, target)
+    }
+  }
+
+  claim every target: Int, image: List<u8> {
+    if Flash.program(target, image) called {
+      target >= table_block_count and blocks.holds(image, label, bytes)
+    }
+  }
+
+  claim @mapping.find(block) >= table_block_count
+  claim if succeeds {
+    last blocks.write(@mapping.find(block), image, _) returned true
+      and blocks.holds(image, label, bytes)
+  }
+
+  // It uses spares only if the block's own place has failed.
+  claim before Volume.move(_, _, _) { blocks.write((old self).mapping.find(block)) returned false }
+  claim if fails PowerCut(_) {
+    blocks.write failed PowerCut or Flash.is_marked_bad failed PowerCut
+  }
+
+  claim if fails Problem(problem) {
+    problem is :out_of_spares and @spares_left() == 0 and blocks.write returned false
+  }
+
+  @image[..bytes.size].copy_from(bytes)
+  blocks.seal(edit @image, u32(label))
+
+  // Records begin alike. So if an erase was ignored, a cut program could mend an old record that a
+  // cut erase had spoiled, and a restart would take it for a new one.
+  is_record = block == @mapping.record_block()
+  if not blocks.write(@mapping.find(block), @image, edit @read_back, checks_erase: is_record) {
+    @move(block, :image)
+  }
+}
+
+spec fn Volume.holds_other_block(self, place: Int, block: Int) -> Bool {
+  any other in 0..@mapping.block_count() { other != block and @mapping.find(other) == place }
+}
+
+// What a block's new place has to hold.
+type Contents = nothing | image
+
+// Moves a block to the first spare that takes its contents, and discards the spares that don't.
+fn Volume.move(edit self, block: Size, contents: Contents) {
+  require block < @mapping.block_count()
+  claim terminates
+  claim before Mapping.discard_spare(_) { last Volume.try_block(_, _, _) returned false }
+  claim (old self).has_only_tried_spares()
+  claim if contents is :nothing { Flash.program never called }
+  claim every target in 0..table_block_count { blocks.erase(target) never called }
+
+  loop {
+    decreases @mapping.spares_left()
+    invariant @mapping.spares_left() <= (old self).mapping.spares_left()
+    invariant (old self).has_only_tried_spares()
+
+    spare = @mapping.next_spare() else fail Problem.out_of_spares
+    if @try_block(spare, contents) { break }
+    @mapping.discard_spare()
+  }
+
+  @mapping.move_to_spare(block)
+}
+
+// It has touched only this volume's unused spares, and has programmed them only with its image.
+spec fn Volume.has_only_tried_spares(self) -> Bool {
+  (every target: Int {
+    if blocks.was_touched(target) { @mapping.next_spare() is some(first) and target >= first }
+  })
+    and every target: Int, image: List<u8> {
+      if Flash.program(target, image) called { image == @image }
+    }
+}
+
+// Puts the contents in a physical block that isn't in use yet, and returns whether it's good.
+fn Volume.try_block(edit self, place: Size, contents: Contents) -> Bool {
+  if Flash.is_marked_bad(place) { return false }
+  match contents {
+    :nothing => blocks.erase(place, edit @read_back)
+    :image => blocks.write(place, @image, edit @read_back)
+  }
+}
+
+fn Volume.save_table(edit self) {
+  if not @mirror.save(@mapping, edit @image, edit @read_back) { fail Problem.table_not_saved }
+}
