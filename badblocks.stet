@@ -21,7 +21,7 @@ pub module
 // ask that of the user's driver.
 must only panic explicitly
 
-part startup, reads, writes, updates, store, durability, atomicity, proofs/write
+part startup, reads, writes, updates, store, durability, atomicity, proofs/store
 
 import ./flash { BlockCount, BlockSize, Flash, PowerCut }
 import ./internal/blocks { seal_size }

@@ -1,5 +1,6 @@
-// Proves that acknowledged data survives, one call at a time. A write that succeeds makes the
-// volume keep its bytes, and no later write to another block, and no restart, ends that.
+// Proves that acknowledged data survives, one call at a time. A `store` that succeeds makes the
+// volume keep its bytes, and no later one of another block, and no restart, ends that. A `write` is
+// just one `store`, unless it first has an update to finish.
 //
 // Nothing calls these functions. Each makes a real call, and its claims hold for any snapshots, so
 // they hold for what the chip really had. A power cut is a call that fails.
@@ -107,7 +108,7 @@ internal fn startup_erases_no_data(spares: Size, update_limit: Size, chip: Snaps
   mount() catch Problem.no_table { format(spares, update_limit) }
 }
 
-internal fn a_write_keeps_data(
+internal fn a_store_keeps_data(
   edit volume: Volume,
   block: Size,
   bytes: [u8],
@@ -148,7 +149,7 @@ internal fn a_write_keeps_data(
     adds_no_garbage(old volume, volume, earlier, later, volume.midway_number(), block, bytes)
   }
 
-  write_between(edit volume, block, block, bytes, earlier, later)
+  store_between(edit volume, block, block, bytes, earlier, later)
 }
 
 // The volume has its blocks where this mapping does, or some restart could.
@@ -185,7 +186,7 @@ internal fn a_store_is_one_write(
     }
   }
 
-  write_between(edit volume, block, label, bytes, earlier, later)
+  store_between(edit volume, block, label, bytes, earlier, later)
 }
 
 // An unchanged `write_if_changed` may save the table outside any `store`. However that ends, it

@@ -7,67 +7,35 @@ part of badblocks
 // of the block whose contents these are.
 fn Volume.store(edit self, block: Size, label: BlockCount, bytes: [u8]) fails Problem | PowerCut {
   require block < @mapping.block_count(), bytes.size == @block_size()
+  spec was = old self
 
   // Whether it succeeds, fails or is cut short, no other block is moved, erased or programmed.
-  claim @mapping.has_layout_of((old self).mapping)
-  claim every other in 0..@mapping.block_count() {
-    other == block or @mapping.find(other) == (old self).mapping.find(other)
-  }
+  claim @has_moved_only(was, block)
+  claim before Flash.erase(target) { not was.holds_other_block(target, block) }
+  claim before Flash.program(target, _) { not was.holds_other_block(target, block) }
 
-  claim before Flash.erase(target) { not (old self).holds_other_block(target, block) }
-  claim before Flash.program(target, _) { not (old self).holds_other_block(target, block) }
-
-  // It's acknowledged only once these bytes, sealed as `read` expects, have been checked where the
-  // block now is, and the table is saved.
+  // It's acknowledged only once these bytes have been checked where the block now is, and the table
+  // is saved.
   claim if succeeds {
-    last blocks.write(@mapping.find(block), image, _) returned true
-      and blocks.holds(image, label, bytes)
+    has_checked(@mapping.find(block), label, bytes) and @mirror.is_complete
   }
 
-  claim if succeeds { @mirror.is_complete }
-
-  // The table counts as saved only while the last one that was saved has every block where it is.
-  claim if @mirror.is_complete {
-    (last Mirror.save(_, saved, _, _) returned true and saved.agrees_with(@mapping))
-      or (Mirror.save never called
-        and (old self).mirror.is_complete
-        and (old self).mapping.agrees_with(@mapping))
-  }
+  claim if @mirror.is_complete { @has_saved_its_mapping(was) }
 
   // A complete table is left alone unless the block has moved.
-  claim if (old self).mirror.is_complete {
-    Mirror.save never called or @mapping.find(block) != (old self).mapping.find(block)
+  claim if was.mirror.is_complete {
+    Mirror.save never called or @mapping.find(block) != was.mapping.find(block)
   }
 
   // It fails only for a cause, and says which.
   claim if fails PowerCut(_) { has_lost_power() }
   claim if fails Problem(problem) { @has_cause_for(problem) }
 
-  // From the rest, durability.stet proves what the chip then holds.
+  // The rest are only for proofs/store.stet and atomicity.stet to build on.
   claim never uses Flash except [blocks.write, blocks.erase, Flash.is_marked_bad, Flash.read]
   claim blocks.erase never called
-  claim @stores.value == (old self).stores.value + 1
-  claim @mirror.has_kept_a_copy((old self).mirror)
-  claim every target: Int {
-    if blocks.was_touched(target) {
-      target < table_block_count or (old self).mapping.is_free_for(block, target)
-    }
-  }
-
-  claim every target: Int, image: List<u8> {
-    if Flash.program(target, image) called {
-      target < table_block_count or blocks.holds(image, label, bytes)
-    }
-  }
-
-  claim @has_written_tables(old self, @midway_number())
-  claim (old self).mirror.is_complete
-    or has_found_decay()
-    or @mirror.has_checked_newest()
-    or every target: Int { target < table_block_count or not blocks.was_touched(target) }
-  claim if @mapping.place_of(block) is some(moved) and (old self).mapping.place_of(block) != moved {
-    last blocks.write(moved, image, _) returned true and blocks.holds(image, label, bytes)
-  }
+  claim @has_written_only(was, block, label, bytes) and @has_kept_table_safe(was)
+  claim @stores.value == was.stores.value + 1
 
   @stores = proof_only(Count { value: @stores.value + 1 })
 
@@ -77,17 +45,36 @@ fn Volume.store(edit self, block: Size, label: BlockCount, bytes: [u8]) fails Pr
   // The data goes first, so that no table ever leads to a spare that doesn't have it yet.
   place = @mapping.find(block)
   @write_data(block, label, bytes)
-  prove @mirror.has_kept_a_copy((old self).mirror)
+  prove @mirror.has_kept_a_copy(was.mirror)
   prove every target in 0..table_block_count, image: List<u8> {
     if Flash.program(target, image) called {
-      (old self).mirror.number < number_of(image) <= @mirror.number
-        and is_copy_of(image, (old self).mapping)
+      was.mirror.number < number_of(image) <= @mirror.number and is_copy_of(image, was.mapping)
     }
   }
 
-  prove last blocks.write(@mapping.find(block), image, _) returned true
-    and blocks.holds(image, label, bytes)
+  prove has_checked(@mapping.find(block), label, bytes)
   if @mapping.find(block) != place { @save_table() }
+}
+
+spec fn Volume.has_moved_only(self, was: Volume, block: Int) -> Bool {
+  @mapping.has_layout_of(was.mapping) and every other in 0..@mapping.block_count() {
+    other == block or @mapping.find(other) == was.mapping.find(other)
+  }
+}
+
+spec fn Volume.holds_other_block(self, place: Int, block: Int) -> Bool {
+  any other in 0..@mapping.block_count() { other != block and @mapping.find(other) == place }
+}
+
+// The last write to this place was of these bytes, sealed as `read` expects, and they read back.
+spec fn has_checked(place: Int, label: Int, bytes: [u8]) -> Bool {
+  last blocks.write(place, image, _) returned true and blocks.holds(image, label, bytes)
+}
+
+// The last table that was saved has every block where it is.
+spec fn Volume.has_saved_its_mapping(self, was: Volume) -> Bool {
+  (last Mirror.save(_, saved, _, _) returned true and saved.agrees_with(@mapping))
+    or (Mirror.save never called and was.mirror.is_complete and was.mapping.agrees_with(@mapping))
 }
 
 spec fn Volume.has_shape_of(self, other: Volume) -> Bool {
@@ -114,11 +101,7 @@ fn Volume.write_data(edit self, block: Size, label: BlockCount, bytes: [u8]) {
   // It leaves the table alone, and moves no block but this one.
   claim identical(@mirror, old @mirror)
   claim if @mirror.newest is some(newest) { not blocks.was_touched(newest) }
-  claim @mapping.has_layout_of((old self).mapping)
-  claim every other in 0..@mapping.block_count() {
-    other == block or @mapping.find(other) == (old self).mapping.find(other)
-  }
-
+  claim @has_moved_only(old self, block)
   claim if fails or @mapping.find(block) == (old self).mapping.find(block) {
     @mapping.agrees_with((old self).mapping)
   }
@@ -139,10 +122,7 @@ fn Volume.write_data(edit self, block: Size, label: BlockCount, bytes: [u8]) {
   }
 
   claim @mapping.find(block) >= table_block_count
-  claim if succeeds {
-    last blocks.write(@mapping.find(block), image, _) returned true
-      and blocks.holds(image, label, bytes)
-  }
+  claim if succeeds { has_checked(@mapping.find(block), label, bytes) }
 
   // It uses spares only if the block's own place has failed.
   claim before Volume.move(_, _, _) { blocks.write((old self).mapping.find(block)) returned false }
@@ -163,10 +143,6 @@ fn Volume.write_data(edit self, block: Size, label: BlockCount, bytes: [u8]) {
   if not blocks.write(@mapping.find(block), @image, edit @read_back, checks_erase: is_record) {
     @move(block, :image)
   }
-}
-
-spec fn Volume.holds_other_block(self, place: Int, block: Int) -> Bool {
-  any other in 0..@mapping.block_count() { other != block and @mapping.find(other) == place }
 }
 
 // What a block's new place has to hold.

@@ -1,8 +1,37 @@
-// The steps from the calls that a write makes to what durability.stet claims of the chip.
+// The steps from the calls that `store` makes to what durability.stet claims of the chip.
 
 part of badblocks
 
-// A write saves the table at most twice: the old mapping before its data, and the new one after.
+// Outside the table's blocks, it has touched only this block's place and unused spares, and has
+// programmed only these bytes. If the block has moved, they've been checked in its new place.
+spec fn Volume.has_written_only(self, was: Volume, block: Int, label: Int, bytes: [u8]) -> Bool {
+  (every target: Int {
+    if blocks.was_touched(target) {
+      target < table_block_count or was.mapping.is_free_for(block, target)
+    }
+  })
+    and (every target: Int, image: List<u8> {
+      if Flash.program(target, image) called {
+        target < table_block_count or blocks.holds(image, label, bytes)
+      }
+    })
+    and if @mapping.place_of(block) is some(moved) and was.mapping.place_of(block) != moved {
+      has_checked(moved, label, bytes)
+    }
+}
+
+// It has kept a copy of the table, and has numbered any new ones in order. If the table wasn't
+// complete, it has touched no data until a new copy was checked.
+spec fn Volume.has_kept_table_safe(self, was: Volume) -> Bool {
+  @mirror.has_kept_a_copy(was.mirror)
+    and @has_written_tables(was, @midway_number())
+    and (was.mirror.is_complete
+      or has_found_decay()
+      or @mirror.has_checked_newest()
+      or every target: Int { target < table_block_count or not blocks.was_touched(target) })
+}
+
+// A store saves the table at most twice: the old mapping before its data, and the new one after.
 // This is the highest number that the first of those used.
 spec fn Volume.midway_number(self) -> Int {
   if last Volume.write_data(midway, _, _, _) returned _ {
@@ -94,7 +123,7 @@ spec fn Volume.is_between(self, earlier: Snapshot, later: Snapshot) -> Bool {
 }
 
 // Restates Volume.store's claims about its calls as claims about the chip.
-fn write_between(
+fn store_between(
   edit volume: Volume,
   block: Size,
   label: BlockCount,
@@ -290,7 +319,7 @@ proof fn was_there_or_is_new(
     earlier.leads_to(was.mapping, other, found)
   }
 
-  // Any table that a restart could take is one that this write saved, or one that it could have
+  // Any table that a restart could take is one that this store saved, or one that it could have
   // taken before.
   prove every at in 0..table_block_count {
     if volume.mirror.candidate_at(later, at) is some(saved) {
@@ -332,7 +361,7 @@ proof fn is_one_write(
   if used.agrees_with(volume.mapping) { return }
   if used.agrees_with(was.mapping) { return }
 
-  // It's a table from before, which this write hasn't outranked, so it has changed no data.
+  // It's a table from before, which this store hasn't outranked, so it has changed no data.
   prove every at in 0..table_block_count {
     if volume.mirror.candidate_at(later, at) == used {
       later.at(at) == earlier.at(at) and was.mirror.candidate_at(earlier, at) == used
