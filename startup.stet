@@ -48,11 +48,13 @@ pub fn mount() -> Volume fails Problem | PowerCut uses flash.Flash {
 
   geometry = Flash.geometry()
   var image = new_buffer(geometry.block_size)
-  (copies, some(found)) = mirror.load(geometry.block_count, edit image) else {
+  found = mirror.survey(geometry.block_count, edit image)
+  copies = Mirror.after(found)
+  chosen = take found.chosen else {
     fail if holds_data(geometry.block_count, edit image) { Problem.table_lost } else { :no_table }
   }
 
-  var volume = Volume.of(found, copies, image)
+  var volume = Volume.of(take chosen.mapping, copies, image)
   volume.load_record()
   volume
 }
@@ -105,7 +107,11 @@ fn make_volume(spares: Size, update_limit: Size, old_data: OldData) -> Volume
   claim before Flash.program(target, _) { target < table_block_count }
 
   // Its table is numbered on from any dormant copy that it found, so no old one can outrank it.
-  claim before Mirror.save(copies, _, _, _) { mirror.load returned (copies, none) }
+  claim before Mirror.save(copies, _, _, _) {
+    any mirror.survey(_, _) returned found {
+      found.chosen is none and copies == Mirror.after(found)
+    }
+  }
 
   // From the rest, durability.stet proves what the chip then holds.
   claim never uses Flash except [
@@ -144,14 +150,14 @@ fn make_volume(spares: Size, update_limit: Size, old_data: OldData) -> Volume
 
   // A second format would destroy the data, and forget which blocks have been retired.
   var image = new_buffer(geometry.block_size)
-  (copies, found) = mirror.load(geometry.block_count, edit image)
-  if found is not none { fail :already_formatted }
+  found = mirror.survey(geometry.block_count, edit image)
+  if found.chosen is not none { fail :already_formatted }
   match old_data {
     :keep => if holds_data(geometry.block_count, edit image) { fail :table_lost }
     :give_up => clear_pool(table_block_count + block_count, geometry.block_count, edit image)
   }
 
-  var volume = Volume.of(Mapping.new(block_count, spares, limit), copies, image)
+  var volume = Volume.of(Mapping.new(block_count, spares, limit), Mirror.after(found), image)
   for block in 0..block_count {
     invariant Flash.program never called
     invariant has_erased(volume.mapping, block)
@@ -174,7 +180,9 @@ fn clear_pool(first_spare: Size, chip_blocks: BlockCount, edit image: [u8]) {
   }
 }
 
-spec fn has_found_no_table() -> Bool { mirror.load returned (_, none) }
+spec fn has_found_no_table() -> Bool {
+  any mirror.survey(_, _) returned found { found.chosen is none }
+}
 
 spec fn has_seen_new_chip() -> Bool {
   every chip: Snapshot {

@@ -8,6 +8,8 @@
 // A copy that's wrong in just one bit is *dormant*. It isn't used, but decay could mend it, and its
 // block may never erase. So the table isn't complete until it has a higher number.
 
+part survey
+
 import ../flash { BlockCount, BlockSize, Flash, PowerCut, erased_byte }
 import ./blocks { seal_size, table_label }
 import ./mapping { Mapping, table_block_count }
@@ -33,9 +35,33 @@ pub type Mirror {
   pub readonly is_complete: Bool,
 }
 
-// For a chip that has no table yet.
+// For a chip whose table blocks are blank.
 pub fn Mirror.new() -> Mirror {
   Mirror { number: 0, newest: none, retired: 0, is_complete: false }
+}
+
+// Goes on from what's on the chip. Its next save outranks every copy there, even a dormant one.
+pub fn Mirror.after(found: Survey) -> Mirror {
+  claim if found.chosen is none { result.newest is none and not result.is_complete }
+  claim every chip: Snapshot {
+    if found.describes(chip) {
+      covers_dormant_copies(result.number, chip, table_block_count)
+        and if found.chosen is some(chosen) { result.has_chosen(chosen.mapping, chip) }
+    }
+  }
+
+  // It goes on from no higher a number than one of those copies has.
+  claim every chip: Snapshot {
+    if found.has_numbers_from(chip) { is_within_copies(result.number, chip) }
+  }
+
+  chosen = found.chosen else return Mirror { ..Mirror.new(), number: found.highest_dormant }
+  Mirror {
+    number: max(chosen.number, found.highest_dormant),
+    newest: chosen.block,
+    retired: chosen.retired,
+    is_complete: chosen.has_twin and chosen.number > found.highest_dormant,
+  }
 }
 
 // The largest pool that a table in a block of this size can describe.
@@ -139,8 +165,7 @@ fn Mirror.check_newest(edit self, chip_blocks: BlockCount, edit image: [u8]) {
 
   newest = @newest else return
   if not has_decayed(newest, edit image) { return }
-  (on_chip, _) = load(chip_blocks, edit image)
-  @newest = on_chip.newest
+  @newest = survey(chip_blocks, edit image).chosen?.block
 }
 
 // Reads a block that was given a copy of the table, and returns whether its seal has broken.
@@ -256,124 +281,19 @@ fn Mirror.write_copy(edit self, block: TableBlock, image: [u8], edit read_back: 
 
 fn bit(block: TableBlock) -> u8 { u8(1) << block }
 
-// Of the chip's first `seen` blocks, it has taken this mapping from a sound copy with the highest
-// number. Dormant copies aside, it's complete just if another has that number too.
-spec fn Mirror.has_chosen_so_far(self, found: Mapping, chip: Snapshot, seen: Int) -> Bool {
-  @has_taken(found, chip, seen)
-    and @newest is some(newest)
-    and chip.number_at(newest) == @number
-    and @is_complete == has_twin(chip, newest, seen)
-}
-
-spec fn Mirror.has_taken(self, found: Mapping, chip: Snapshot, seen: Int) -> Bool {
-  @newest is some(newest)
-    and newest < seen
-    and chip.copy_at(newest) == found
-    and chip.at(newest).get(8) == @retired
-    and every block in 0..seen {
-      if chip.is_sound(block) { chip.number_at(block) <= chip.number_at(newest) }
-    }
-}
-
-spec fn has_twin(chip: Snapshot, newest: Int, seen: Int) -> Bool {
-  any block in 0..seen {
-    block != newest and chip.is_sound(block) and chip.number_at(block) == chip.number_at(newest)
-  }
-}
-
 // It has taken this mapping from a sound copy with the highest number. It's complete just if
 // another has that number too, and no dormant copy has one as high.
 pub spec fn Mirror.has_chosen(self, found: Mapping, chip: Snapshot) -> Bool {
-  @has_taken(found, chip, table_block_count)
-    and @newest is some(newest)
+  @newest is some(newest)
+    and chip.is_newest(newest)
+    and chip.copy_at(newest) == found
+    and chip.at(newest).get(8) == @retired
     and chip.number_at(newest) <= @number
     and (if @is_complete { chip.number_at(newest) == @number })
     and @is_complete
       == (has_twin(chip, newest, table_block_count) and every block in 0..table_block_count {
         chip.dormant_number_at(block) < chip.number_at(newest)
       })
-}
-
-// No dormant copy in the chip's first `seen` blocks has a higher number than this.
-pub spec fn covers_dormant_copies(number: Int, chip: Snapshot, seen: Int) -> Bool {
-  every block in 0..seen { chip.dormant_number_at(block) <= number }
-}
-
-spec fn is_within_copies(number: Int, chip: Snapshot) -> Bool {
-  number == 0 or any block in 0..table_block_count {
-    number == chip.number_at(block) or number == chip.dormant_number_at(block)
-  }
-}
-
-// Returns the mapping in the sound copy with the highest number, or none if no copy is sound.
-// Either way, the mirror's next save outranks every copy on the chip, even a dormant one.
-pub fn load(chip_blocks: BlockCount, edit image: [u8]) -> (Mirror, Mapping?) fails PowerCut {
-  require image.size >= mapping_at + seal_size
-  claim if succeeds and result.1 is some(found) { has_room(image.size, found) }
-  claim if succeeds and result.1 is none { result.0.newest is none and not result.0.is_complete }
-  claim never uses Flash except [Flash.is_marked_bad, Flash.read]
-  claim every chip: Snapshot {
-    if succeeds and chip.was_read() and chip.contents.size == chip_blocks {
-      covers_dormant_copies(result.0.number, chip, table_block_count) and match result.1 {
-        some(found) => result.0.has_chosen(found, chip)
-        none => not chip.has_table()
-      }
-    }
-  }
-
-  // It goes on from no higher a number than one of those copies has.
-  claim every chip: Snapshot {
-    if succeeds and chip.was_read() { is_within_copies(result.0.number, chip) }
-  }
-
-  var mirror = Mirror.new(), found: Mapping? = none, highest_dormant: Number = 0
-  for block in 0..min(table_block_count, chip_blocks) {
-    invariant if found is some(best) { has_room(image.size, best) } else { mirror == Mirror.new() }
-    invariant every chip: Snapshot {
-      if chip.was_read() and chip.contents.size == chip_blocks {
-        match found {
-          some(best) => mirror.has_chosen_so_far(best, chip, block)
-          none => every seen in 0..block { not chip.is_sound(seen) }
-        }
-      }
-    }
-
-    invariant every chip: Snapshot {
-      if chip.was_read() {
-        covers_dormant_copies(highest_dormant, chip, block)
-          and (highest_dormant == 0
-            or any seen in 0..block { chip.dormant_number_at(seen) == highest_dormant })
-      }
-    }
-
-    invariant every chip: Snapshot {
-      if chip.was_read() { is_within_copies(mirror.number, chip) }
-    }
-
-    if Flash.is_marked_bad(block) { continue }
-    Flash.read(block, edit image)
-    if not blocks.is_sealed(image, table_label) {
-      mended = blocks.if_mended(image, table_label) else continue
-      highest_dormant = max(highest_dormant, numbering.load(mended) else continue)
-      continue
-    }
-
-    number = numbering.load(image) else continue
-    stored = mapping.decode(image[mapping_at..image.size - seal_size], chip_blocks) else continue
-    if found is none or number > mirror.number {
-      mirror = Mirror { number, newest: block, retired: image[retired_at], is_complete: false }
-      found = stored
-    } else if number == mirror.number {
-      mirror.is_complete = true
-    }
-  }
-
-  if highest_dormant >= mirror.number {
-    mirror.number = highest_dormant
-    mirror.is_complete = false
-  }
-
-  (mirror, found)
 }
 
 // What it knows is true of the chip: no copy is numbered higher than it knows, the newest

@@ -21,8 +21,8 @@ fn Mirror.save_moves(edit self, moves: [Size]) -> Bool {
 
 fn find_table() -> (Mirror, Mapping)? {
   var image = [u8(0); 64]
-  (mirror, found) = load(16, edit image)
-  (mirror, try found)
+  found = survey(16, edit image)
+  (Mirror.after(found), try found.chosen?.mapping)
 }
 
 fn restart() -> (Mirror, Mapping) { find_table() else panic("no sound copy") }
