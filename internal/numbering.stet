@@ -16,12 +16,24 @@ pub const highest: i128 = erased + 0xffff_ffff
 
 pub type Number = i128 where 0 <= it <= highest
 
-// A copy's first byte is never all ones. So an erase that's cut just after it spoils the copy, and
-// can't mend a bit that was wrong there.
+// The next number that a save may use, or none if the reserve has run out.
 pub fn next_after(number: Number) -> Number? {
-  claim if result is some(next) { next > number and next % 256 != 0xff } else { number == highest }
+  claim if result is some(next) {
+    next > number and next != erased and next % 256 != 0xff
+  } else {
+    number == highest
+  }
 
-  Number.of(number + if number % 256 == 0xfe { 2 } else { 1 })
+  Number.of(if is_usable(number + 1) { number + 1 } else { number + 2 })
+}
+
+fn is_usable(number: i128) -> Bool {
+  // Startup would pass over the copy.
+  if number == erased { return false }
+
+  // A copy's first byte is never all ones, for either kind of number. So an erase that's cut just
+  // after it spoils the copy, and can't mend a bit that was wrong there.
+  number % 256 != 0xff
 }
 
 // The image has a number of either kind, just as the table above shows.
