@@ -91,6 +91,12 @@ pub fn if_mended(image: [u8], label: u32) -> List<u8>? {
   if is_sealed(mended, label) { mended } else { none }
 }
 
+// The same, for claims. Their lists may have any size, but Stet lets them pass code one of at most
+// 2^48 items. No block comes near that.
+pub spec fn after_mending(image: [u8], label: u32) -> List<u8>? {
+  if seal_size <= image.size <= 1 << 48 { if_mended(image, label) } else { none }
+}
+
 pub fn is_data(image: [u8]) -> Bool {
   require image.size >= seal_size
   claim result == has_data_seal(image)

@@ -68,8 +68,8 @@ pub spec fn record_in(image: [u8], block_count: Int, limit: Int) -> [u32] {
 
 // The blocks that it would name, if it's spoiled and one bit's decay mended it.
 pub spec fn dormant_record_in(image: [u8], block_count: Int, limit: Int) -> [u32] {
-  if not 8 <= image.size <= 1 << 48 or not 0 <= block_count <= 1 << 31 { return [] }
-  mended = blocks.if_mended(image, u32(block_count)) else return []
+  if not 0 <= block_count <= 1 << 31 { return [] }
+  mended = blocks.after_mending(image, u32(block_count)) else return []
   record_in(mended, block_count, limit)
 }
 

@@ -239,7 +239,7 @@ proof fn leaves_the_reserve(left: [u8], whole: [u8]) {
   claim max(number_of(left), dormant_number_of(left)) <= max(number_of(whole), numbering.erased)
 
   numbering.a_cut_spares_the_reserve(left, whole, -1)
-  if left.size <= 1 << 48 and blocks.if_mended(left, table_label) is some(mended) {
+  if blocks.after_mending(left, table_label) is some(mended) {
     prove every wrong: Int {
       if numbering.is_left_of(mended, whole, wrong) {
         number_of(mended) <= max(number_of(whole), numbering.erased)

@@ -87,8 +87,8 @@ pub spec fn Snapshot.dormant_number_at(self, block: Int) -> Int {
 
 pub spec fn dormant_number_of(image: [u8]) -> Int {
   opaque
-  if not 8 <= image.size <= 1 << 48 or blocks.has_seal(image, table_label) { return 0 }
-  mended = blocks.if_mended(image, table_label) else return 0
+  if blocks.has_seal(image, table_label) { return 0 }
+  mended = blocks.after_mending(image, table_label) else return 0
   if has_erased_number(mended) { 0 } else { number_of(mended) }
 }
 
