@@ -11,10 +11,10 @@ spec data Count { value: Int }
 // What's assumed of the layer below: each `store` did what `a_store_is_one_write` proves of one,
 // and each `fetch` returned what its block then held.
 spec fn is_following(history: History) -> Bool {
-  (every Volume.store(volume, block, label, bytes) returned _ {
+  (every Volume.store(volume, block, label, bytes, _) returned _ {
     history.has_write(volume.stores.value, Write { block, label, bytes, is_acknowledged: true })
   })
-    and (every Volume.store(volume, block, label, bytes) failed _ {
+    and (every Volume.store(volume, block, label, bytes, _) failed _ {
       history.has_write(volume.stores.value, Write { block, label, bytes, is_acknowledged: false })
     })
     and every Volume.fetch(volume, block) returned image { image == volume.now(history).at(block) }

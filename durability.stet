@@ -112,6 +112,7 @@ internal fn a_store_keeps_data(
   edit volume: Volume,
   block: Size,
   bytes: [u8],
+  checks_erase: Bool,
   earlier: Snapshot,
   later: Snapshot,
 ) fails Problem | PowerCut uses flash.Flash {
@@ -149,7 +150,7 @@ internal fn a_store_keeps_data(
     adds_no_garbage(old volume, volume, earlier, later, volume.midway_number(), block, bytes)
   }
 
-  store_between(edit volume, block, block, bytes, earlier, later)
+  store_between(edit volume, block, block, bytes, checks_erase, earlier, later)
 }
 
 // The volume has its blocks where this mapping does, or some restart could.
@@ -164,6 +165,7 @@ internal fn a_store_is_one_write(
   block: Size,
   label: BlockCount,
   bytes: [u8],
+  checks_erase: Bool,
   earlier: Snapshot,
   later: Snapshot,
 ) fails Problem | PowerCut uses flash.Flash {
@@ -186,7 +188,7 @@ internal fn a_store_is_one_write(
     }
   }
 
-  store_between(edit volume, block, label, bytes, earlier, later)
+  store_between(edit volume, block, label, bytes, checks_erase, earlier, later)
 }
 
 // An unchanged `write_if_changed` may save the table outside any `store`. However that ends, it

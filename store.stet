@@ -4,8 +4,10 @@
 part of badblocks
 
 // Writes any of the mapping's blocks, whether the user's or the journal's. The label is the number
-// of the block whose contents these are.
-fn Volume.store(edit self, block: Size, label: BlockCount, bytes: [u8]) fails Problem | PowerCut {
+// of the block whose contents these are. With `checks_erase`, the block's own place is programmed
+// only once it has read back blank.
+fn Volume.store(edit self, block: Size, label: BlockCount, bytes: [u8], checks_erase: Bool = false)
+    fails Problem | PowerCut {
   require block < @mapping.block_count(), bytes.size == @block_size()
   spec was = old self
 
@@ -44,7 +46,7 @@ fn Volume.store(edit self, block: Size, label: BlockCount, bytes: [u8]) fails Pr
 
   // The data goes first, so that no table ever leads to a spare that doesn't have it yet.
   place = @mapping.find(block)
-  @write_data(block, label, bytes)
+  @write_data(block, label, bytes, checks_erase)
   prove @mirror.has_kept_a_copy(was.mirror)
   prove every target in 0..table_block_count, image: List<u8> {
     if Flash.program(target, image) called {
@@ -95,7 +97,7 @@ spec fn has_lost_power() -> Bool {
 }
 
 // Writes a block where it is, or if that fails, moves it to a spare.
-fn Volume.write_data(edit self, block: Size, label: BlockCount, bytes: [u8]) {
+fn Volume.write_data(edit self, block: Size, label: BlockCount, bytes: [u8], checks_erase: Bool) {
   require block < @mapping.block_count(), bytes.size == @block_size()
 
   // It leaves the table alone, and moves no block but this one.
@@ -136,11 +138,7 @@ fn Volume.write_data(edit self, block: Size, label: BlockCount, bytes: [u8]) {
 
   @image[..bytes.size].copy_from(bytes)
   blocks.seal(edit @image, u32(label))
-
-  // Records begin alike. So if an erase was ignored, a cut program could mend an old record that a
-  // cut erase had spoiled, and a restart would take it for a new one.
-  is_record = block == @mapping.record_block()
-  if not blocks.write(@mapping.find(block), @image, edit @read_back, checks_erase: is_record) {
+  if not blocks.write(@mapping.find(block), @image, edit @read_back, checks_erase) {
     @move(block, :image)
   }
 }

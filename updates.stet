@@ -53,7 +53,7 @@ pub fn Volume.update(edit self, changes: [Change]) fails Problem | PowerCut uses
 
   // One that's empty or refused doesn't reach the chip, and any other fails only for a cause.
   claim never uses Flash except [Volume.store, Volume.fetch]
-  claim before Volume.store(_, _, _, _) { was.can_update(changes) and not changes.is_empty() }
+  claim before Volume.store(_, _, _, _, _) { was.can_update(changes) and not changes.is_empty() }
   claim before Volume.fetch(_, _) { was.can_update(changes) and not changes.is_empty() }
   claim if not was.can_update(changes) {
     fails Problem(problem) and was.refusal(changes) == problem
@@ -171,7 +171,7 @@ fn Volume.finish_update(edit self) {
   }
 
   // Calling one off writes nothing but the record.
-  claim before Volume.store(_, target, _, _) { was.is_committed or target == was.block_count() }
+  claim before Volume.store(_, target, _, _, _) { was.is_committed or target == was.block_count() }
 
   if @unfinished.is_empty() { return }
   if @is_committed {
@@ -259,8 +259,10 @@ fn Volume.store_record(edit self, named: [u32]) {
     }
   }
 
+  // Records begin alike. So if an erase was ignored, a cut program could mend an old record that a
+  // cut erase had spoiled, and a restart would take it for a new one.
   record = @mapping.record_block()
-  @store(record, record, journal.encode(named, @block_size()))
+  @store(record, record, journal.encode(named, @block_size()), checks_erase: true)
 }
 
 // Picks up an update that was committed before a restart. A record that's blank or damaged was

@@ -31,9 +31,13 @@ pub fn Volume.write(edit self, block: Int, bytes: [u8]) fails Problem | PowerCut
   // A bad block number or size is refused, and with nothing to finish, the rest is one `store`.
   claim (fails Problem.no_such_block) == not 0 <= block < @block_count()
   claim (fails Problem.wrong_size) == (0 <= block < @block_count() and bytes.size != @block_size())
-  claim before Volume.store(_, target, label, stored) {
+  claim before Volume.store(_, target, label, stored, checks_erase) {
     not is_ordinary
-      or (target == block and label == block and stored == bytes and Volume.store never called)
+      or (target == block
+        and label == block
+        and stored == bytes
+        and not checks_erase
+        and Volume.store never called)
   }
 
   claim if is_ordinary { succeeds == (Volume.store returned _) }
@@ -105,7 +109,7 @@ pub fn Volume.write_if_changed(edit self, block: Int, bytes: [u8]) -> Comparison
   }
 
   // If they don't, it writes no block but the record, and in ordinary use it only makes one read.
-  claim before Volume.store(_, target, _, _) {
+  claim before Volume.store(_, target, _, _, _) {
     Volume.reads_as returned false or target == was.block_count()
   }
 

@@ -34,7 +34,7 @@ spec fn Volume.has_kept_table_safe(self, was: Volume) -> Bool {
 // A store saves the table at most twice: the old mapping before its data, and the new one after.
 // This is the highest number that the first of those used.
 spec fn Volume.midway_number(self) -> Int {
-  if last Volume.write_data(midway, _, _, _) returned _ {
+  if last Volume.write_data(midway, _, _, _, _) returned _ {
     midway.mirror.number
   } else {
     @mirror.number
@@ -128,6 +128,7 @@ fn store_between(
   block: Size,
   label: BlockCount,
   bytes: [u8],
+  checks_erase: Bool,
   earlier: Snapshot,
   later: Snapshot,
 ) fails Problem | PowerCut uses flash.Flash {
@@ -208,7 +209,7 @@ fn store_between(
       }
   }
 
-  volume.store(block, label, bytes)
+  volume.store(block, label, bytes, checks_erase)
 }
 
 // The same for a save of the table by itself.
