@@ -41,18 +41,18 @@ spec fn Volume.has_sound_record(self, history: History) -> Bool {
 // Its unfinished update is the one that's recorded, or that would be if one bit's decay mended the
 // record. Only the first is committed.
 spec fn Volume.has_loaded_record(self, history: History) -> Bool {
-  if @is_committed {
-    @has_sound_record(history) and @unfinished == @recorded(history)
+  if @has_sound_record(history) {
+    @unfinished is not :in_doubt(_) and @unfinished.named() == @recorded(history)
   } else {
-    @recorded(history).is_empty()
-      and @unfinished
+    @unfinished is not :committed(_)
+      and @unfinished.named()
         == dormant_record_in(@now(history).at(@block_count()), @block_count(), @update_limit())
   }
 }
 
 // What this volume reads.
 spec fn Volume.view(self, history: History) -> View {
-  redirected = if @is_committed { @unfinished } else { [] }
+  redirected = if @unfinished is :committed(named) { named[..] } else { [] }
   View { images: @now(history), block_count: @block_count(), redirected }
 }
 
@@ -63,7 +63,8 @@ spec fn Volume.restart_view(self, history: History) -> View {
 
 // The volume knows of any update that's recorded, and that update's slots are sound.
 spec fn Volume.knows_journal(self, history: History) -> Bool {
-  (@recorded(history) == @unfinished or (not @is_committed and @recorded(history).is_empty()))
+  (@recorded(history) == @unfinished.named()
+      or (@unfinished is :in_doubt(_) and @recorded(history).is_empty()))
     and every slot, block in @recorded(history) {
       blocks.has_seal(@now(history).at(@block_count() + 1 + slot), block)
     }
@@ -95,7 +96,9 @@ spec fn Volume.has_staged(self, was: Volume, history: History, staged: [Change])
 spec fn Volume.has_copied(self, was: Volume, history: History, count: Int) -> Bool {
   every block: Int {
     @now(history).at(block)
-      == if any slot in 0..count { was.unfinished.get(slot) is some(named) and named == block } {
+      == if any slot in 0..count {
+        was.unfinished.named().get(slot) is some(named) and named == block
+      } {
         was.view(history).at(block)
       } else {
         was.now(history).at(block)

@@ -68,12 +68,7 @@ Problem is Shown {
 pub unique type Volume {
   mapping: Mapping,
   mirror: Mirror,
-
-  // The blocks of an unfinished update, which the journal's record may name, now or after decay.
-  unfinished: List<u32> = [],
-
-  // Whether the record is known to name them. If so, they're read from their slots.
-  is_committed: Bool = false,
+  unfinished: Unfinished = :nothing,
 
   // How many times `store` has been called, which is its place in a history (atomicity.stet).
   stores: ProofOnly<Count> = proof_only(Count { value: 0 }),
@@ -83,8 +78,8 @@ pub unique type Volume {
   read_back: List<u8>,
 } where image.size >= journal.record_size + seal_size, read_back.size == image.size
   claim has_room(@image.size, @mapping)
-  claim @unfinished.size <= @mapping.update_limit
-  claim every block in @unfinished { block < @mapping.user_blocks() }
+  claim @unfinished.named().size <= @mapping.update_limit
+  claim every block in @unfinished.named() { block < @mapping.user_blocks() }
 
 fn Volume.of(take mapping: Mapping, take mirror: Mirror, take image: List<u8>) -> Volume {
   require image.size >= journal.record_size + seal_size

@@ -15,6 +15,15 @@ part of badblocks
 // One block of an update, and its new contents.
 pub data Change { block: Int, bytes: List<u8> }
 
+// What a volume knows of an update that hasn't finished.
+type Unfinished =
+  | nothing
+  | in_doubt(Named)   // The record may name these, now or after decay. They're read in place.
+  | committed(Named)  // The record is known to name these, so they're read from their slots.
+
+// An update's blocks, in the order of their slots.
+type Named = List<u32> where not it.is_empty()
+
 // Replaces the contents of up to `update_limit()` blocks. If it fails or is cut short, they read as
 // all old or all new, on this volume and after a restart, though those two may differ.
 pub fn Volume.update(edit self, changes: [Change]) fails Problem | PowerCut uses flash.Flash {
@@ -42,7 +51,7 @@ pub fn Volume.update(edit self, changes: [Change]) fails Problem | PowerCut uses
   claim every history: History {
     if was.began(history) and succeeds and not changes.is_empty() {
       is_updated(@view(history), was.view(history), changes)
-        and @unfinished.is_empty()
+        and @unfinished is :nothing
         and @recorded(history).is_empty()
     }
   }
@@ -111,7 +120,7 @@ spec fn repeats_a_block(changes: [Change]) -> Bool {
 
 // Steps 1 and 2.
 fn Volume.commit(edit self, changes: [Change]) {
-  proved require @can_update(changes), not changes.is_empty(), @unfinished.is_empty()
+  proved require @can_update(changes), not changes.is_empty(), @unfinished is :nothing
   spec was = old self
   claim @has_shape_of(was)
   claim if fails PowerCut(_) { has_lost_power() }
@@ -120,7 +129,7 @@ fn Volume.commit(edit self, changes: [Change]) {
     if was.began(history) {
       @knows_journal(history)
         and if succeeds {
-          is_updated(@view(history), was.view(history), changes) and @is_committed
+          is_updated(@view(history), was.view(history), changes) and @unfinished is :committed(_)
         } else {
           @view(history).is_same_as(was.view(history))
             and (@restart_view(history).is_same_as(was.view(history))
@@ -138,18 +147,18 @@ fn Volume.commit(edit self, changes: [Change]) {
   }
 
   // Even a write that fails may leave the record on the chip.
-  @unfinished = changes.map(change => u32(change.block))
-  @is_committed = false
-  @store_record(@unfinished)
-  @is_committed = true
+  named = changes.map(change => u32(change.block))
+  @unfinished = :in_doubt(named)
+  @store_record(named)
+  @unfinished = :committed(named)
 }
 
-// Steps 3 and 4. An update that isn't known to be committed has changed no block, and is called
-// off.
+// Steps 3 and 4. An update that's in doubt needs no copying, and emptying the record calls it off
+// if its blocks are still old.
 fn Volume.finish_update(edit self) {
   spec was = old self
   claim @has_shape_of(was)
-  claim if succeeds { @unfinished.is_empty() }
+  claim if succeeds { @unfinished is :nothing }
   claim if fails PowerCut(_) { has_lost_power() }
   claim if fails Problem(problem) { @has_cause_for(problem) }
 
@@ -165,30 +174,33 @@ fn Volume.finish_update(edit self) {
 
   // It leaves no spoiled record for decay to mend.
   claim every history: History {
-    if is_following(history) and succeeds and not was.unfinished.is_empty() {
+    if is_following(history) and succeeds and was.unfinished is not :nothing {
       @has_sound_record(history)
     }
   }
 
   // Calling one off writes nothing but the record.
-  claim before Volume.store(_, target, _, _, _) { was.is_committed or target == was.block_count() }
+  claim before Volume.store(_, target, _, _, _) {
+    was.unfinished is :committed(_) or target == was.block_count()
+  }
 
-  if @unfinished.is_empty() { return }
-  if @is_committed {
-    for slot, block in copy @unfinished {
-      invariant @has_shape_of(was) and @unfinished == was.unfinished and @is_committed
+  if @unfinished is :nothing { return }
+  if copy @unfinished is :committed(named) {
+    for slot, block in named {
+      invariant @has_shape_of(was) and @unfinished == was.unfinished
       invariant every history: History {
         if was.began(history) { @has_copied(was, history, slot) }
       }
 
       @copy_from_slot(block)
     }
+
+    // From here on the record may be gone, so a second try mustn't erase the blocks again.
+    @unfinished = :in_doubt(named)
   }
 
-  // From here on the record may be gone, so a second try mustn't erase the blocks again.
-  @is_committed = false
   @store_record([])
-  @unfinished.clear()
+  @unfinished = :nothing
 }
 
 fn Volume.copy_from_slot(edit self, block: Size) {
@@ -222,10 +234,22 @@ fn Volume.copy_from_slot(edit self, block: Size) {
   }
 }
 
-fn Volume.is_unfinished(self, block: Int) -> Bool {
-  claim result == any named in @unfinished { named == block }
+fn Unfinished.named(self) -> [u32] {
+  match self {
+    :nothing => []
+    :in_doubt(named) | :committed(named) => named
+  }
+}
 
-  @unfinished.any(named => named == block)
+fn Volume.is_unfinished(self, block: Int) -> Bool {
+  claim result == any named in @unfinished.named() { named == block }
+
+  @unfinished.named().any(named => named == block)
+}
+
+// Whether a restart might take this block from a slot, though this volume doesn't.
+fn Volume.is_in_doubt(self, block: Int) -> Bool {
+  @unfinished is :in_doubt(_) and @is_unfinished(block)
 }
 
 // The block of the mapping that has this block's contents, which is itself or a slot.
@@ -233,7 +257,7 @@ fn Volume.source_of(self, block: Size) -> Size {
   require block < @block_count()
   claim every history: History { result == @view(history).source_of(block) }
 
-  if @is_committed and @unfinished.find(u32(block)) is some(slot) {
+  if @unfinished is :committed(named) and named.find(u32(block)) is some(slot) {
     @mapping.slot_block(slot)
   } else {
     block
@@ -269,7 +293,7 @@ fn Volume.store_record(edit self, named: [u32]) {
 // never finished, or was being emptied, so either way the blocks themselves are right. But if one
 // bit's decay could mend it, its update still has to be called off before those are written.
 fn Volume.load_record(edit self) {
-  proved require @unfinished.is_empty(), not @is_committed
+  proved require @unfinished is :nothing
   claim (fails PowerCut) == (Flash.read failed PowerCut)
   claim every history: History {
     if succeeds and is_following(history) { @has_loaded_record(history) }
@@ -277,10 +301,19 @@ fn Volume.load_record(edit self) {
 
   if @update_limit() == 0 { return }
   record = @mapping.record_block()
-  var image = @fetch(record)
-  @is_committed = blocks.is_sealed(image, u32(record))
-  if not @is_committed { image = blocks.if_mended(image, u32(record)) else return }
-  @unfinished = journal.decode(image[..@block_size()], @block_count(), @mapping.update_limit)
+  image = @fetch(record)
+  if blocks.is_sealed(image, u32(record)) {
+    if @named_by(image) is some(named) { @unfinished = :committed(named) }
+  } else if blocks.if_mended(image, u32(record)) is some(mended) {
+    if @named_by(mended) is some(named) { @unfinished = :in_doubt(named) }
+  }
+}
+
+// The blocks that a sealed record names, or none if it's empty.
+fn Volume.named_by(self, record: [u8]) -> Named? {
+  require record.size == @image.size
+
+  Named.of(journal.decode(record[..@block_size()], @block_count(), @mapping.update_limit))
 }
 
 // Reads any of the mapping's blocks, with its seal.

@@ -132,7 +132,10 @@ pub fn Volume.write_if_changed(edit self, block: Int, bytes: [u8]) -> Comparison
   }
 
   claim every history: History {
-    if is_following(history) and succeeds and was.is_unfinished(block) and not was.is_committed {
+    if is_following(history)
+        and succeeds
+        and was.is_unfinished(block)
+        and was.unfinished is :in_doubt(_) {
       @has_sound_record(history)
     }
   }
@@ -155,14 +158,14 @@ pub fn Volume.write_if_changed(edit self, block: Int, bytes: [u8]) -> Comparison
 
   // After a call that failed, a restart might read something else. It might find the record of an
   // update that this volume shows as old, or look for the block where it used to be.
-  if @is_unfinished(block) and not @is_committed { @finish_update() }
+  if @is_in_doubt(block) { @finish_update() }
   if not @mirror.is_complete { @save_table() }
   :unchanged
 }
 
 // Its table is saved, and it isn't in doubt about an update of this block.
 spec fn Volume.is_settled(self, block: Int) -> Bool {
-  @mirror.is_complete and (@is_committed or not @is_unfinished(block))
+  @mirror.is_complete and (@unfinished is :committed(_) or not @is_unfinished(block))
 }
 
 spec fn has_changed_nothing() -> Bool { Flash.erase never called and Flash.program never called }
