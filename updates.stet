@@ -186,14 +186,7 @@ fn Volume.finish_update(edit self) {
 
   if @unfinished is :nothing { return }
   if copy @unfinished is :committed(named) {
-    for slot, block in named {
-      invariant @has_shape_of(was) and @unfinished == was.unfinished
-      invariant every history: History {
-        if was.began(history) { @has_copied(was, history, slot) }
-      }
-
-      @copy_from_slot(block)
-    }
+    @copy_from_slots(named)
 
     // From here on the record may be gone, so a second try mustn't erase the blocks again.
     @unfinished = :in_doubt(named)
@@ -201,6 +194,24 @@ fn Volume.finish_update(edit self) {
 
   @store_record([])
   @unfinished = :nothing
+}
+
+// Step 3.
+fn Volume.copy_from_slots(edit self, named: [u32]) {
+  proved require @unfinished is :committed(committed) and committed == named
+  spec was = old self
+  claim @has_shape_of(was) and @unfinished == was.unfinished
+  claim if fails PowerCut(_) { has_lost_power() }
+  claim if fails Problem(problem) { @has_cause_for(problem) }
+
+  for slot, block in named {
+    invariant @has_shape_of(was) and @unfinished == was.unfinished
+    invariant every history: History {
+      if was.began(history) { @has_copied(was, history, slot) }
+    }
+
+    @copy_from_slot(block)
+  }
 }
 
 fn Volume.copy_from_slot(edit self, block: Size) {
